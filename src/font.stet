@@ -1,5 +1,6 @@
 // The measurements of a font, in whole font units.
 import ./glyphs { Glyph }
+import ./kerning { Kerning }
 
 // These ranges are all that an OpenType file can hold.
 pub type UnitsPerEm = Int where 16 <= it <= 16_384
@@ -8,4 +9,5 @@ pub type Width = Int where 0 <= it <= 65_535
 pub data Font {
   units_per_em: UnitsPerEm,
   widths: Map<Glyph, Width>,  // This has both the characters and the ligatures.
+  kerning: Kerning,
 }

@@ -6,6 +6,7 @@ pub table File | file_name: Str {
   font         | "font.txt"
   widths       | "widths.txt"
   ligatures    | "ligatures.txt"
+  kerning      | "kerning.txt"
 }
 
 pub data Mistake { file: File, line: Int?, message: Text }

@@ -52,3 +52,44 @@ test "mistakes in the widths and the ligatures" {
   expect width_mistake("f 1\nspace 1", "f_space 1")
     == "ligatures.txt:1: a ligature can't join a space"
 }
+
+fn kerning_of(text: Str) -> Kerning {
+  read_kerning(text, read_widths("A 1\nÄ 1\nV 1\nW 1\n@ 1", "A_A 1"))
+}
+
+fn kerning_mistake(text: Str) -> Text {
+  mistake_in(() => { _ = kerning_of(text) })
+}
+
+test "the more specific rule wins, in whatever order the rows come" {
+  rules = ["Ä W 0", "Ä @V -20", "@A W -30", "@A @V -40"]
+  first = each(0..4)
+  var lines = ["left @A = A Ä", "right @V = V W"] + rules[first..]
+  if each(true, false) { lines.reverse() }
+  table = kerning_of(lines.join("\n"))
+  expect table.between("Ä", "W") == [0, -20, -30, -40][first]
+  expect table.between("A", "V") == -40
+  expect table.between("V", "A") == 0
+}
+
+test "ligatures and the at sign can be spaced" {
+  table = kerning_of("A_A V -5\n@ @ +7")
+  expect table.between("AA", "V") == -5
+  expect table.between("@", "@") == 7
+}
+
+test "mistakes in the spacing" {
+  expect kerning_mistake("A V") == "kerning.txt:1: expected a pair and its spacing"
+  expect kerning_mistake("A x -5") == "kerning.txt:1: x has no width"
+  expect kerning_mistake("A V -5\nA V -5") == "kerning.txt:2: A V already has a spacing"
+  expect kerning_mistake("A V -0.5")
+    == `kerning.txt:1: "-0.5" isn't a whole number from -32768 to 32767`
+  expect kerning_mistake("left @A A") == `kerning.txt:1: expected "left @NAME = GLYPHS"`
+  expect kerning_mistake("left A = A") == `kerning.txt:1: "A" isn't a group's name, such as @round`
+  expect kerning_mistake("left @A = A\nleft @A = Ä")
+    == "kerning.txt:2: there's already a left group @A"
+  expect kerning_mistake("right @A = A\nright @B = A")
+    == "kerning.txt:2: A is already in the right group @A"
+  expect kerning_mistake("left @A = A\nV @A -5")
+    == "kerning.txt:2: there's no group @A for that side of a pair"
+}
