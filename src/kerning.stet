@@ -33,3 +33,28 @@ fn Kerning.find(self, rules: Rules, right: Glyph) -> Spacing? {
   if rules.by_glyph.get(right) is some(spacing) { return spacing }
   try rules.by_group.get(try @right_groups.get(right))
 }
+
+// Finds the pairs that have a rule, so that nobody has to try every pair of a large font.
+pub type PairFinder { kerning: read Kerning, right_members: Map<GroupName, List<Glyph>> }
+
+pub fn PairFinder.new(kerning: Kerning) -> PairFinder {
+  var right_members = Map<GroupName, List<Glyph>>()
+  for glyph, group in kerning.right_groups { right_members.get_or_insert(group, []).push(glyph) }
+  PairFinder { kerning, right_members }
+}
+
+// Adds each glyph that some rule pairs with `left`.
+pub fn PairFinder.add_partners(self, left: Glyph, edit partners: Set<Glyph>) {
+  if @kerning.glyph_rules.get(left) is some(rules) { @add_right_sides(rules, edit partners) }
+  if @kerning.left_groups.get(left) is some(group)
+      and @kerning.group_rules.get(group) is some(rules) {
+    @add_right_sides(rules, edit partners)
+  }
+}
+
+fn PairFinder.add_right_sides(self, rules: Rules, edit partners: Set<Glyph>) {
+  for glyph, _ in rules.by_glyph { partners.add(glyph) }
+  for group, _ in rules.by_group {
+    if @right_members.get(group) is some(members) { partners.extend(members) }
+  }
+}
