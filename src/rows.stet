@@ -7,6 +7,7 @@ pub table File | file_name: Str {
   widths       | "widths.txt"
   ligatures    | "ligatures.txt"
   kerning      | "kerning.txt"
+  samples      | "samples.txt"
 }
 
 pub data Mistake { file: File, line: Int?, message: Text }

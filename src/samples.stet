@@ -1,0 +1,95 @@
+// The sample paragraphs, and the columns that they're set in.
+import ./font { UnitsPerEm }
+import ./rows { Mistake }
+
+// A step is the largest length that divides both a hundredth of a point and one of a millimetre.
+pub table Unit | steps_per_hundredth: Int {
+  pt           | 127
+  mm           | 360
+}
+
+type Hundredths = Decimal(2)
+pub type Amount = Hundredths where 0.01 <= it <= 1_000_000
+
+pub data Length { amount: Amount, unit: Unit }
+
+pub Length is Shown {
+  fn text(self) -> Text { "{@amount.text().without_trailing_zeros()}{@unit.name}" }
+}
+
+fn Length.steps(self) -> Int { @amount.units * @unit.steps_per_hundredth }
+
+pub data Paragraph { words: List<Text> }
+
+pub data Sample { title: Text, size: Length, column: Length, paragraphs: List<Paragraph> }
+
+// Returns the most font units that fit on a line. Widths are whole, so rounding down loses nothing.
+pub fn Sample.room(self, units_per_em: UnitsPerEm) -> Int {
+  @column.steps() * units_per_em / @size.steps()
+}
+
+// A heading, and the text below it.
+type Section {
+  line: Int,
+  title: Text,
+  size: Length,
+  columns: List<Length>,
+  paragraphs: List<Paragraph> = [],
+}
+
+const heading_form = "a heading such as \"== Title | 10pt | 60mm 85mm\""
+
+// Returns a sample for each column of each heading.
+pub fn read(text: Str) -> List<Sample> {
+  var sections = List<Section>(), is_in_paragraph = false
+  for index, line in rows.lines(text) {
+    if line.trim().strip_prefix("==") is some(heading) {
+      sections.push(read_heading(index + 1, heading))
+      is_in_paragraph = false
+    } else if line.is_blank() {
+      is_in_paragraph = false
+    } else {
+      edit section = sections.last() else fail mistake(index + 1, "expected {heading_form}")
+      if not is_in_paragraph { section.paragraphs.push(Paragraph { words: [] }) }
+      edit paragraph = section.paragraphs[section.paragraphs.size - 1]
+      for word in line.words() { paragraph.words.push(word) }
+      is_in_paragraph = true
+    }
+  }
+
+  // With no samples, any change in spacing would pass as a fix.
+  if sections.is_empty() { fail mistake(none, "there are no samples") }
+  var samples = List<Sample>()
+  for section in sections {
+    Section { line, title, size, columns, paragraphs } = section
+    if paragraphs.is_empty() { fail mistake(line, "this sample has no text") }
+    for column in columns { samples.push(Sample { title, size, column, paragraphs }) }
+  }
+
+  samples
+}
+
+fn read_heading(line: Int, heading: Str) -> Section {
+  [title, size, columns] =
+    heading.split('|').list() else fail mistake(line, "expected {heading_form}")
+  if title.is_blank() or columns.is_blank() { fail mistake(line, "expected {heading_form}") }
+  Section {
+    line,
+    title: title.words().list().join(" "),
+    size: read_length(line, size.trim()),
+    columns: columns.words().list().map(word => read_length(line, word)),
+  }
+}
+
+fn read_length(line: Int, word: Str) -> Length {
+  for unit in Unit.all {
+    number = word.strip_suffix(unit.name) else continue
+    if Hundredths.read(number) is some(exact) and Amount.of(exact) is some(amount) {
+      return Length { amount, unit }
+    }
+  }
+
+  fail mistake(line, "\"{word}\" isn't a length from 0.01 to 1000000, such as 9.5pt or 60mm")
+}
+
+fn mistake(line: Int?, message: Str) -> Mistake { Mistake { file: :samples, line, message } }

@@ -1,0 +1,29 @@
+fn mistake_in(text: Str) -> Text {
+  _ = read(text) catch mistake { return "{mistake.line else 0}: {mistake.message}" }
+  "no mistake"
+}
+
+test "each column makes a sample, and a blank line ends a paragraph" {
+  samples = read("== One | 9.5pt | 60mm 100pt\na  b\nc\n\n \n10\u{a0}km\n==Two|3mm|20mm\n// d")
+  expect samples.map(sample => "{sample.title} {sample.size} {sample.column}")
+    == ["One 9.5pt 60mm", "One 9.5pt 100pt", "Two 3mm 20mm"]
+  expect samples.map(sample => sample.paragraphs.map(each => each.words.join("+")).join(" "))
+    == ["a+b+c 10\u{a0}km", "a+b+c 10\u{a0}km", "//+d"]
+}
+
+test "a column is converted to font units exactly" {
+  expect read("== A | 10pt | 200pt\na")[0].room(1000) == 20_000
+  expect read("== A | 72pt | 25.4mm\na")[0].room(2048) == 2048
+  expect read("== A | 10pt | 80mm\na")[0].room(1000) == 22_677
+  expect read("== A | 0.01pt | 1000000mm\na")[0].room(16_384) == 4_644_283_464_566
+}
+
+test "mistakes in the samples" {
+  expect mistake_in("\n") == "0: there are no samples"
+  expect mistake_in("== A | 1pt | 1pt\n\n== B | 1pt | 1pt\nb") == "1: this sample has no text"
+  expect mistake_in(each("text", "== A | 1pt", "== | 1pt | 1pt", "== A | 1pt |"))
+    == `1: expected a heading such as "== Title | 10pt | 60mm 85mm"`
+  length = each("0pt", "-1pt", "10", "1in", "9.125pt", "1000001mm")
+  expect mistake_in("== A | {length} | 1pt\na")
+    == "1: \"{length}\" isn't a length from 0.01 to 1000000, such as 9.5pt or 60mm"
+}
