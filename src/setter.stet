@@ -1,0 +1,78 @@
+// Turns words into glyphs, and measures them.
+import ./font { Font }
+import ./glyphs { Glyph }
+import ./lines { Word }
+
+// Sets text in `font`, for comparison with `other`.
+//
+// A customer's program takes a missing character from some fallback font, which can't be known
+// here. So a character that either font lacks is set as a stand-in, which is equally wide in both
+// and is never spaced or joined. It moves no break, and the text around it is still compared.
+pub type Setter { font: read Font, other: read Font, longest_glyph: Int }
+
+pub fn Setter.new(font: Font, other: Font) -> Setter {
+  Setter {
+    font,
+    other,
+    longest_glyph: font.widths.map((glyph, _) => glyph.char_count()).max() else 1,
+  }
+}
+
+pub fn Setter.is_stand_in(self, glyph: Glyph) -> Bool {
+  not (@font.widths.has(glyph) and @other.widths.has(glyph)) and not glyphs.is_ligature(glyph)
+}
+
+// Works from the left, and takes the longest ligature at each place.
+pub fn Setter.shape(self, word: Str) -> List<Glyph> {
+  var shaped = List<Glyph>(), rest = word
+  while not rest.is_empty() {
+    glyph = @first_glyph(rest)
+    shaped.push(glyph)
+    rest = rest[glyph.size..]
+  }
+
+  shaped
+}
+
+fn Setter.first_glyph(self, text: Str) -> Glyph {
+  for length in reverse 2..=@longest_glyph {
+    joined = text.first_chars(length)
+    if @font.widths.has(joined) and glyphs.characters(joined).all(part => @other.widths.has(part)) {
+      return joined
+    }
+  }
+
+  text.first_chars(1)
+}
+
+// A character that neither font has gets half an em.
+pub fn Setter.width(self, glyph: Glyph) -> Int {
+  if @font.widths.get(glyph) is some(width) { return width }
+  @other.widths.get(glyph) else (min(@font.units_per_em, @other.units_per_em) / 2)
+}
+
+pub fn Setter.spacing(self, left: Glyph, right: Glyph) -> Int {
+  if @is_stand_in(left) or @is_stand_in(right) { 0 } else { @font.kerning.between(left, right) }
+}
+
+// Returns how much the glyph at `at` adds to a run: its width, and the spacing before it.
+pub fn Setter.advance(self, run: [Glyph], at: Int) -> Int {
+  @width(run[at]) + if at > 0 { @spacing(run[at - 1], run[at]) } else { 0 }
+}
+
+pub fn Setter.measure(self, words: [Text]) -> List<Word> {
+  var measured = List<Word>(), previous: Glyph? = none
+  for word in words {
+    run = @shape(word)
+    var gap = 0, width = 0
+    if previous is some(last) {
+      gap = @spacing(last, glyphs.space) + @width(glyphs.space) + @spacing(glyphs.space, run[0])
+    }
+
+    for at in 0..run.size { width += @advance(run, at) }
+    measured.push(Word { gap, width })
+    previous = run.last()
+  }
+
+  measured
+}
