@@ -8,7 +8,7 @@ import ./lines { Word }
 // A customer's program takes a missing character from some fallback font, which can't be known
 // here. So a character that either font lacks is set as a stand-in, which is equally wide in both
 // and is never spaced or joined. It moves no break, and the text around it is still compared.
-pub type Setter { font: read Font, other: read Font, longest_glyph: Int }
+pub type Setter { pub readonly font: read Font, other: read Font, longest_glyph: Int }
 
 pub fn Setter.new(font: Font, other: Font) -> Setter {
   Setter {
@@ -33,6 +33,8 @@ pub fn Setter.shape(self, word: Str) -> List<Glyph> {
 
   shaped
 }
+
+pub fn Setter.shape_line(self, words: [Text]) -> List<Glyph> { @shape(words.join(glyphs.space)) }
 
 fn Setter.first_glyph(self, text: Str) -> Glyph {
   for length in reverse 2..=@longest_glyph {
