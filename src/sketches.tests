@@ -1,5 +1,6 @@
 // Small fonts for tests. A Sketch is a plain model of a font, and shares no logic with the program.
 import ./font { Font }
+import ./samples { Sample }
 import ./tables
 
 // Builds a font from tables whose rows are separated by semicolons.
@@ -137,4 +138,63 @@ fn Sketch.spell(self, side: Side) -> Text? {
     :glyph(mark) => if @has(mark) { "{mark.spelling}" } else { none }
     :group(group) => "@{group.name}"
   }
+}
+
+pub fn sample_of(words: Str, room: Int, units_per_em: Int = 1000) -> Sample {
+  samples.read("== Test | {units_per_em}pt | {room}pt\n{words}")[0]
+}
+
+// No sketch has an x.
+pub type SampleWord = a | f | i | fa | fi | ffi | fia | affia | ifff | axa
+pub type Column = Int where 1 <= it <= 60
+
+// Measures a whole line of text at once.
+pub fn Sketch.measure(self, text: Str, other: Sketch) -> Int {
+  var total = 0, at = 0, previous: Mark? = none
+  while at < text.size {
+    usable = @marks().filter(mark => text[at..].starts_with(mark.text) and other.can_write(mark))
+    if usable.max_by(mark => mark.text.size) is some(mark) {
+      total += @widths[mark]
+      if previous is some(left) { total += @spacing(left, mark) }
+      previous = mark
+      at += mark.text.size
+    } else {
+      total += @stand_in_width(text[at..at + 1], other)
+      previous = none
+      at += 1
+    }
+  }
+
+  total
+}
+
+fn Sketch.can_write(self, mark: Mark) -> Bool {
+  mark.text.char_list().all(letter => @marks().any(part => part.text == "{letter}"))
+}
+
+fn Sketch.stand_in_width(self, letter: Str, other: Sketch) -> Int {
+  for mark in Mark.all {
+    if mark.text == letter and @has(mark) { return @widths[mark] }
+    if mark.text == letter and other.has(mark) { return other.widths[mark] }
+  }
+
+  min(@units_per_em, other.units_per_em) / 2
+}
+
+// Sets words in 16pt type, and returns each line's text by the position of its first word.
+pub fn Sketch.set(self, words: [Text], column: Int, other: Sketch) -> List<(Int, Text)> {
+  var lines = List<(Int, Text)>()
+  for at, word in words {
+    if edit lines.last() is some(line) {
+      longer = "{line.1} {word}"
+      if @measure(longer, other) * 16 <= column * @units_per_em {
+        line.1 = longer
+        continue
+      }
+    }
+
+    lines.push((at, word))
+  }
+
+  lines
 }
