@@ -23,6 +23,8 @@ pub data Paragraph { words: List<Text> }
 
 pub data Sample { title: Text, size: Length, column: Length, paragraphs: List<Paragraph> }
 
+pub fn Sample.label(self) -> Text { "\"{@title}\", {@size} in {@column}" }
+
 // Returns the most font units that fit on a line. Widths are whole, so rounding down loses nothing.
 pub fn Sample.room(self, units_per_em: UnitsPerEm) -> Int {
   @column.steps() * units_per_em / @size.steps()
