@@ -1,4 +1,5 @@
 // The measurements of a font, in whole font units.
+import json { Json }
 import ./glyphs { Glyph }
 import ./kerning { Kerning }
 
@@ -11,3 +12,5 @@ pub data Font {
   widths: Map<Glyph, Width>,  // This has both the characters and the ligatures.
   kerning: Kerning,
 }
+
+pub Font is Json

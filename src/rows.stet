@@ -12,6 +12,11 @@ pub table File | file_name: Str {
 
 pub data Mistake { file: File, line: Int?, message: Text }
 
+pub fn Mistake.describe(self) -> Text {
+  line = @line else return "{@file.file_name}: {@message}"
+  "{@file.file_name}:{line}: {@message}"
+}
+
 pub data Row { file: File, line: Int, words: List<Str> }
 
 // Splits at any system's line ends, and drops the byte-order mark that some editors add.

@@ -1,4 +1,5 @@
 // Decides what kind of release a build would be.
+import json { Json }
 import ./changes { Change }
 import ./font { Font }
 import ./glyphs { Glyph }
@@ -12,7 +13,10 @@ pub table Verdict | description: Str {
   breaking        | "a breaking change"
 }
 
+pub Verdict is Json
+
 pub data Release { version: Text, font: Font }
+pub Release is Json
 
 pub data MovedSample { label: Text, reflows: List<Reflow> }
 

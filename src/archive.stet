@@ -1,0 +1,72 @@
+// The saved releases. Each font has a folder, with a file for each release: 0001.json, 0002.json
+// and so on. A file is written once and never touched again.
+import io
+import json { Json }
+import unicode
+import ./verdicts { Release, Verdict }
+
+pub data Entry { name: Text, verdict: Verdict, release: Release }
+pub Entry is Json { is_saved = true }
+
+pub data Damage { message: Text }
+
+// Another run saved a release of the same font, after this one had read the archive.
+pub data Overtaken {}
+
+// Names that differ only in case, or in how an accent was typed, are the same font.
+fn folder_name(font_name: Str) -> Text {
+  unicode.name_key(font_name).replace("%", "%25").replace("/", "%2F").replace(".", "%2E")
+}
+
+fn file_name(number: Int) -> Text { "{number.zero_pad(4)}.json" }
+
+// Returns a font's releases in the order that they were shipped.
+pub fn load(archive: Path, font_name: Str) -> List<Entry> {
+  load_folder(archive, folder_name(font_name))
+}
+
+// Returns the folders that `load_folder` can be given.
+pub fn font_folders(archive: Path) -> List<Text> {
+  entries = io.list(archive) catch io.Error { reason: :missing, .. } { return [] }
+  entries
+    .filter(entry => entry.stat.kind is :folder and not is_hidden(entry.name))
+    .map(entry => entry.name)
+}
+
+pub fn load_folder(archive: Path, folder: Str) -> List<Entry> {
+  listed = io.list_names("{archive}/{folder}") catch io.Error { reason: :missing, .. } { return [] }
+  names = listed.filter(name => not is_hidden(name))
+  var entries = List<Entry>()
+  for number in 1..=names.size {
+    name = file_name(number)
+
+    // A gap or a stray file may be a release that would otherwise be overlooked.
+    if not names.has(name) {
+      fail Damage { message: "expected {name} among the files in {folder}: {names.join(", ")}" }
+    }
+
+    saved = io.read("{archive}/{folder}/{name}")
+    entry = json.decode_saved<Entry>(saved) catch e {
+      fail Damage { message: "{folder}/{name}: {e}" }
+    }
+
+    entries.push(entry)
+  }
+
+  entries
+}
+
+fn is_hidden(name: Str) -> Bool { name.starts_with(".") }
+
+// Saves the release that follows the `shipped_count` that it was compared with. If that place has
+// been taken since, nothing is saved, so no lock is needed.
+pub fn add(archive: Path, shipped_count: Int, entry: Entry) {
+  folder: Path = "{archive}/{folder_name(entry.name)}"
+  io.make_folders(folder)
+  io.save_new(
+    "{folder}/{file_name(shipped_count + 1)}",
+    json.encode(entry) + "\n",
+  ) catch io.Error { reason: :exists, .. } {
+    fail Overtaken {}
+  }
+}
