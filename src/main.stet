@@ -5,6 +5,7 @@ import printf
 import system
 import ./archive { Entry }
 import ./build
+import ./report
 import ./rows { Mistake }
 import ./verdicts { Release, Verdict }
 
@@ -15,6 +16,7 @@ data Options {
 }
 
 type Command =
+  | check(build: cli.File)       // classify a build, and trace each line break that it moves
   | ship(build: cli.File, Ship)  // save a build as a release
   | list                         // list the fonts that have been shipped, and their releases
 
@@ -32,6 +34,15 @@ const exit_output_lost: u8 = 3
 
 // The run ends with this code and message.
 data Stop { code: u8, message: Text }
+
+fn check(archive_folder: Path, build_folder: Path) -> u8 {
+  candidate = build.read(build_folder)
+  releases = load_releases(archive_folder, candidate.name)
+  if releases.is_empty() { fail never_shipped(candidate.name) }
+  review = verdicts.review(releases, candidate.font, candidate.samples)
+  print(report.write(candidate.title(), review))
+  if review.verdict is :breaking { exit_breaking } else { 0 }
+}
 
 fn ship(archive_folder: Path, build_folder: Path, options: Ship) {
   candidate = build.read(build_folder)
@@ -96,6 +107,7 @@ fn print(lines: [Text]) {
 fn run(options: Options) -> u8 {
   archive_folder: Path = if options.archive is some(folder) { folder.path() } else { "releases" }
   match options.command {
+    :check(folder) => return check(archive_folder, folder.path())
     :ship(folder, ship_options) => ship(archive_folder, folder.path(), ship_options)
     :list => list(archive_folder)
   }

@@ -94,10 +94,76 @@ test "a damaged archive is never taken for a shorter one" with scenarios {
   })
 }
 
+test "check traces a moved break, exits with 1 and saves nothing" with scenarios {
+  with_builds(() => {
+    write_build("3", kerning: "f i 2\na space -1")
+    expected = """
+      Säntis 3 is a breaking change: it respaces 2 pairs, and reflows 1 sample.
+
+      Changes since 1.0
+        spacing of a before space: 0 → -1
+        spacing of f before i: 0 → 2
+
+      Samples, compared with 1.0
+        "Test", 100pt in 7pt, paragraph 1
+          was  1 | a fi
+          now  1 | a
+          now  2 | fi
+          Line 1 has no room for "fi", which fitted with 0 units to spare and is now 1 over:
+              +2  spacing of f before i: 0 → 2
+              -1  spacing of a before space: 0 → -1, which works against the move
+          Line 2 moves because line 1 did.
+
+      """
+    expect run_command("check 3") == CommandResult { exit_code: 1, stdout: expected }
+    expect run_command("list").stdout == "Säntis: 1.0 (addition)\n"
+  })
+}
+
+fn headline(arguments: Str) -> Text {
+  outcome = run_command(arguments)
+  "{outcome.exit_code} {outcome.stdout.lines()[0]}"
+}
+
+test "check gives each verdict with its reason" with scenarios {
+  with_builds(() => {
+    expect headline("check 1.0") == "0 Säntis 1.0 is a fix: no measurement has changed since 1.0."
+    expect headline("check 1.0.1")
+      == "0 Säntis 1.0.1 is a fix: it respaces 1 pair, and reflows no sample."
+    expect headline("check 1.1")
+      == "0 Säntis 1.1 is an addition: it adds 1 glyph, and reflows no sample."
+    write_build("3", widths: letters.replace("z 2", ""))
+    expect headline("check 3")
+      == "1 Säntis 3 is a breaking change: it removes 1 glyph, and reflows no sample."
+    expect run_command("ship 3 --breaking").exit_code == 0
+    write_build("4", widths: letters.replace("z 2", "z 3"))
+    expect headline("check 4")
+      == "1 Säntis 4 is a breaking change: it alters 1 shipped width, adds 1 glyph, and reflows no sample."
+    expect run_command("check 4").stdout.contains("  width of z, last shipped in 1.0: 2 → 3\n")
+    expect run_command("--archive other check 1.1")
+      == refused("the archive has no release of Säntis. To save its first, use ship --first")
+  })
+}
+
+test "check sets the samples in every saved release" with scenarios {
+  with_builds(() => {
+    expect run_command("ship 1.0.1").exit_code == 0
+    expect run_command("ship 2.0 --breaking").exit_code == 0
+    outcome = run_command("check 2.0")
+    expect outcome.exit_code == 0
+    expect outcome.stdout.contains("compared with 2.0\n  No line break moves.\n")
+    expect outcome.stdout.contains("the earlier 1.0.1, it's a breaking change\n  \"Test\"")
+    expect outcome.stdout.ends_with(
+      "earlier 1.0, it's a breaking change\n  The same lines move as from 1.0.1, for the same reasons.\n"
+    )
+  })
+}
+
 // After 1.1, shipping 1.0.1 would remove a character.
 table Concurrent | arguments: Str {
   ship_fix       | "ship 1.0.1"
   ship_addition  | "ship 1.1"
+  check          | "check 1.0.1"
   list           | "list"
 }
 
