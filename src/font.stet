@@ -14,3 +14,7 @@ pub data Font {
 }
 
 pub Font is Json
+
+pub fn Font.has_characters(self, text: Str) -> Bool {
+  glyphs.characters(text).all(character => @widths.has(character))
+}

@@ -145,6 +145,21 @@ test "check gives each verdict with its reason" with scenarios {
   })
 }
 
+test "check says what the samples leave untried" with scenarios {
+  with_builds(() => {
+    write_file("1.0.1/samples.txt", "== Test | 1pt | 1pt\naß")
+    expected = """
+      In no sample, and could still move a customer's line breaks
+        spacing of z before z: 0 → -1
+
+      Set as stand-ins, since 1.0 or this build lacks them
+        ß
+
+      """
+    expect run_command("check 1.0.1").stdout.ends_with(expected)
+  })
+}
+
 test "check sets the samples in every saved release" with scenarios {
   with_builds(() => {
     expect run_command("ship 1.0.1").exit_code == 0

@@ -1,5 +1,6 @@
 // The report that `check` prints for the designer.
 import ./causes { Cause }
+import ./glyphs
 import ./moves { Reflow, Shift }
 import ./verdicts { Comparison, Review }
 import ./wording { section }
@@ -9,6 +10,16 @@ pub fn write(title: Str, review: Review) -> List<Text> {
   lines += section("Changes since {review.latest.version}", wording.describe_all(review.changes))
   lines += section("Back at another width", review.comebacks.map(wording.describe_comeback))
   lines += section("Samples, compared with {review.latest.version}", traces(review.latest))
+  lines += section(
+    "In no sample, and could still move a customer's line breaks",
+    wording.describe_all(review.gaps.untried),
+  )
+  if not review.gaps.stand_ins.is_empty() {
+    lines += section("Set as stand-ins, since {review.latest.version} or this build lacks them", [
+      glyphs.spell_all(review.gaps.stand_ins),
+    ])
+  }
+
   var newer = review.latest
   for comparison in review.earlier {
     heading =

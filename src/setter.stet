@@ -39,9 +39,7 @@ pub fn Setter.shape_line(self, words: [Text]) -> List<Glyph> { @shape(words.join
 fn Setter.first_glyph(self, text: Str) -> Glyph {
   for length in reverse 2..=@longest_glyph {
     joined = text.first_chars(length)
-    if @font.widths.has(joined) and glyphs.characters(joined).all(part => @other.widths.has(part)) {
-      return joined
-    }
+    if @font.widths.has(joined) and @other.has_characters(joined) { return joined }
   }
 
   text.first_chars(1)

@@ -1,6 +1,7 @@
 // Decides what kind of release a build would be.
 import json { Json }
 import ./changes { Change }
+import ./coverage { Gaps }
 import ./font { Font }
 import ./glyphs { Glyph }
 import ./moves { Reflow }
@@ -31,6 +32,7 @@ pub data Review {
   verdict: Verdict,
   changes: List<Change>,
   comebacks: List<Comeback>,
+  gaps: Gaps,
   latest: Comparison,
   earlier: List<Comparison>,  // The newest comes first.
 }
@@ -45,8 +47,9 @@ pub fn review(releases: [Release], font: Font, samples: [Sample]) -> Review {
   comebacks = find_comebacks(releases, font)
   Review {
     verdict: if comebacks.is_empty() { latest.verdict } else { :breaking },
-    changes: since_latest,
     comebacks,
+    gaps: coverage.gaps(releases[last].font, font, since_latest, samples),
+    changes: since_latest,
     latest,
     earlier: compare_each(releases[..last], font, samples),
   }

@@ -1,0 +1,23 @@
+import ./sketches { font_of, sample_of }
+
+fn gaps_of(was: Font, now: Font, text: Str) -> Gaps {
+  gaps(was, now, changes.between(was, now), [sample_of(text, 100)])
+}
+
+test "a pair is only tried where its glyphs meet" {
+  was = font_of("space 1; a 1; f 1; i 1", "f_i 1")
+  now = font_of("space 1; a 1; f 1; i 1", "f_i 1", "a f 1; f a 1; f i 1; a space 1; space a 1")
+  expect gaps_of(was, now, "fa fi\n\na").untried
+    == [:spacing(" ", "a", 0, 1), :spacing("a", "f", 0, 1), :spacing("f", "i", 0, 1)]
+}
+
+test "a new ligature needs a sample only if existing text could use it" {
+  was = font_of("space 1; f 1; i 1")
+  now = font_of("space 1; f 1; i 1; l 1", "f_f 1; f_i 1; f_l 1")
+  expect gaps_of(was, now, "fi").untried == [:added("ff")]
+}
+
+test "stand-ins are the added, removed and unknown characters in the samples" {
+  expect gaps_of(font_of("space 1; a 1; b 1"), font_of("space 1; a 1; c 1; d 1"), "cab ?").stand_ins
+    == ["?", "b", "c"]
+}
