@@ -5,7 +5,7 @@ import json { Json }
 import unicode
 import ./verdicts { Release, Verdict }
 
-pub data Entry { name: Text, verdict: Verdict, release: Release }
+pub data Entry { name: Text, verdict: Verdict, notes: List<Text>, release: Release }
 pub Entry is Json { is_saved = true }
 
 pub data Damage { message: Text }

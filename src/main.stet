@@ -4,10 +4,11 @@ import io
 import printf
 import system
 import ./archive { Entry }
-import ./build
+import ./build { Build }
+import ./release_notes
 import ./report
 import ./rows { Mistake }
-import ./verdicts { Release, Verdict }
+import ./verdicts { Release, Review }
 
 // Decides whether a new build of a font would move line breaks in customers' documents.
 data Options {
@@ -17,7 +18,9 @@ data Options {
 
 type Command =
   | check(build: cli.File)       // classify a build, and trace each line break that it moves
+  | notes(build: cli.File)       // draft release notes for a build
   | ship(build: cli.File, Ship)  // save a build as a release
+  | history(font: Text)          // print the notes of a font's releases, newest first
   | list                         // list the fonts that have been shipped, and their releases
 
 data Ship {
@@ -37,11 +40,20 @@ data Stop { code: u8, message: Text }
 
 fn check(archive_folder: Path, build_folder: Path) -> u8 {
   candidate = build.read(build_folder)
-  releases = load_releases(archive_folder, candidate.name)
-  if releases.is_empty() { fail never_shipped(candidate.name) }
-  review = verdicts.review(releases, candidate.font, candidate.samples)
+  review = review_build(archive_folder, candidate)
   print(report.write(candidate.title(), review))
   if review.verdict is :breaking { exit_breaking } else { 0 }
+}
+
+fn notes(archive_folder: Path, build_folder: Path) {
+  candidate = build.read(build_folder)
+  print(release_notes.draft(candidate.title(), review_build(archive_folder, candidate)))
+}
+
+fn review_build(archive_folder: Path, candidate: Build) -> Review {
+  releases = load_releases(archive_folder, candidate.name)
+  if releases.is_empty() { fail never_shipped(candidate.name) }
+  verdicts.review(releases, candidate.font, candidate.samples)
 }
 
 fn ship(archive_folder: Path, build_folder: Path, options: Ship) {
@@ -51,24 +63,54 @@ fn ship(archive_folder: Path, build_folder: Path, options: Ship) {
     fail refusal("{candidate.title()} has already been shipped")
   }
 
-  var verdict = Verdict.addition
-  if releases.is_empty() {
-    if not options.first { fail never_shipped(candidate.name) }
-  } else {
-    if options.first { fail refusal("{candidate.name} already has a first release") }
-    verdict = verdicts.review(releases, candidate.font, candidate.samples).verdict
+  if releases.is_empty() and not options.first { fail never_shipped(candidate.name) }
+  if not releases.is_empty() and options.first {
+    fail refusal("{candidate.name} already has a first release")
   }
 
-  if verdict is :breaking and not options.breaking {
+  entry = draft_entry(releases, candidate)
+  if entry.verdict is :breaking and not options.breaking {
     fail Stop {
       code: exit_breaking,
       message: "{candidate.title()} is a breaking change. To ship it anyway, add --breaking",
     }
   }
 
+  archive.add(archive_folder, releases.size, entry)
+  print(entry.notes)
+}
+
+fn draft_entry(releases: [Release], candidate: Build) -> Entry {
+  name = candidate.name
   release = Release { version: candidate.version, font: candidate.font }
-  archive.add(archive_folder, releases.size, Entry { name: candidate.name, verdict, release })
-  print(["Shipped {candidate.title()} as {verdict.description}."])
+  if releases.is_empty() {
+    return Entry {
+      name,
+      verdict: :addition,
+      notes: release_notes.draft_first(candidate.title(), candidate.font),
+      release,
+    }
+  }
+
+  review = verdicts.review(releases, candidate.font, candidate.samples)
+  Entry {
+    name,
+    verdict: review.verdict,
+    notes: release_notes.draft(candidate.title(), review),
+    release,
+  }
+}
+
+fn history(archive_folder: Path, name: Str) {
+  entries = archive.load(archive_folder, name)
+  if entries.is_empty() { fail never_shipped(name) }
+  var lines = List<Text>()
+  for entry in reverse entries {
+    if not lines.is_empty() { lines += ["", ""] }
+    lines.extend(entry.notes)
+  }
+
+  print(lines)
 }
 
 fn list(archive_folder: Path) {
@@ -108,7 +150,9 @@ fn run(options: Options) -> u8 {
   archive_folder: Path = if options.archive is some(folder) { folder.path() } else { "releases" }
   match options.command {
     :check(folder) => return check(archive_folder, folder.path())
+    :notes(folder) => notes(archive_folder, folder.path())
     :ship(folder, ship_options) => ship(archive_folder, folder.path(), ship_options)
+    :history(name) => history(archive_folder, name)
     :list => list(archive_folder)
   }
 

@@ -174,6 +174,19 @@ test "check sets the samples in every saved release" with scenarios {
   })
 }
 
+test "the notes that were drafted are printed by ship, and kept" with scenarios {
+  with_builds(() => {
+    drafted = run_command("notes 1.1")
+    expect drafted.stdout.starts_with("Säntis 1.1: an addition\n")
+    expect run_command("ship 1.1") == drafted
+    first = "Säntis 1.0: the first release\n\nIt has 5 characters and 0 ligatures.\n"
+    expect run_command("history säntis") == CommandResult { stdout: "{drafted.stdout}\n\n{first}" }
+    expect run_command("history Rigi")
+      == refused("the archive has no release of Rigi. To save its first, use ship --first")
+    expect run_command("history ''").exit_code == 2
+  })
+}
+
 // After 1.1, shipping 1.0.1 would remove a character.
 table Concurrent | arguments: Str {
   ship_fix       | "ship 1.0.1"

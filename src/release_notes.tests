@@ -1,0 +1,51 @@
+import ./sketches { font_of, sample_of }
+import ./verdicts { Release }
+
+const letters = "space 1; a 2; f 2; i 2"
+
+fn notes_for(shipped: [Font], font: Font) -> List<Text> {
+  var releases = List<Release>()
+  for at, each in shipped { releases.push(Release { version: "1.{at}", font: each }) }
+  draft("Rigi 2", verdicts.review(releases, font, [sample_of("a fi", 7)]))
+}
+
+test "a first release is counted" {
+  expect draft_first("Rigi 1", font_of(letters, "f_i 3"))
+    == ["Rigi 1: the first release", "", "It has 4 characters and 1 ligature."]
+}
+
+test "every change is listed under its heading" {
+  was = font_of(letters, "f_i 3")
+  expect notes_for([was, was], font_of("space 1; a 3; f 2; i 2; ö 2", kerning: "f a -1")) == [
+    "Rigi 2: a breaking change",
+    "",
+    "Documents set in 1.1 may reflow. Check their line breaks after you update.",
+    "Documents may also reflow if you're updating from 1.0.",
+    "",
+    "Breaking",
+    "  width of a: 2 → 3",
+    "  removed ligature f_i",
+    "",
+    "Added",
+    "  new character ö",
+    "",
+    "Spacing",
+    "  spacing of f before a: 0 → -1",
+  ]
+}
+
+test "line breaks are only promised where no existing text can move" {
+  was = font_of(letters)
+  expect notes_for([was], was)[2]
+    == "No measurement has changed, so documents set in 1.0 keep their line breaks."
+  expect notes_for([was], font_of("{letters}; ö 2", kerning: "f ö -1"))[2]
+    == "Text that uses only the characters of 1.0 keeps its line breaks."
+  expect notes_for([was], each(font_of(letters, "f_i 3"), font_of(letters, kerning: "f f 1")))[2]
+    == "No width has changed since 1.0 and no sample reflows, but a tight line elsewhere could."
+}
+
+test "a fix still warns those who skipped a breaking release" {
+  now = font_of("a 2")
+  expect notes_for([font_of("a 1"), now, now], now)[3]
+    == "Documents may reflow if you're updating from 1.0."
+}
