@@ -16,6 +16,18 @@ pub fn between(was: Font, now: Font) -> List<Change> {
   glyph_changes(was, now) + spacing_changes(was, now)
 }
 
+pub data Counts { em_changed: Bool, removed: Int, widths: Int, added: Int, pairs: Int }
+
+pub fn count(found: [Change]) -> Counts {
+  Counts {
+    em_changed: found.any(change => change is :units_per_em(_, _)),
+    removed: found.count(change => change is :removed(_)),
+    widths: found.count(change => change is :width(_, _, _)),
+    added: found.count(change => change is :added(_)),
+    pairs: found.count(change => change is :spacing(_, _, _, _)),
+  }
+}
+
 fn glyph_changes(was: Font, now: Font) -> List<Change> {
   var changes = List<Change>()
   if was.units_per_em != now.units_per_em {

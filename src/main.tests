@@ -167,9 +167,12 @@ test "check sets the samples in every saved release" with scenarios {
     outcome = run_command("check 2.0")
     expect outcome.exit_code == 0
     expect outcome.stdout.contains("compared with 2.0\n  No line break moves.\n")
-    expect outcome.stdout.contains("the earlier 1.0.1, it's a breaking change\n  \"Test\"")
+    expect outcome.stdout.contains(
+      "From 1.0.1 it's a breaking change: it respaces 2 pairs, and reflows 1 sample.\n  \"Test\""
+    )
     expect outcome.stdout.ends_with(
-      "earlier 1.0, it's a breaking change\n  The same lines move as from 1.0.1, for the same reasons.\n"
+      "From 1.0 it's a breaking change: it respaces 1 pair, and reflows 1 sample.\n"
+        + "  The same lines move as from 1.0.1, for the same reasons.\n"
     )
   })
 }

@@ -1,60 +1,62 @@
 // The report that `check` prints for the designer.
 import ./causes { Cause }
+import ./changes { Counts }
+import ./coverage { Gaps }
 import ./glyphs
 import ./moves { Reflow, Shift }
 import ./verdicts { Comparison, Review }
 import ./wording { section }
 
 pub fn write(title: Str, review: Review) -> List<Text> {
-  var lines: List<Text> = ["{title} is {review.verdict.description}: {reason(review)}."]
-  lines += section("Changes since {review.latest.version}", wording.describe_all(review.changes))
+  version = review.latest.version
+  why = reason(review.latest, review.comebacks.size)
+  var lines: List<Text> = ["{title} is {review.verdict.description}: {why}."]
+  lines += section("Changes since {version}", wording.describe_all(review.changes))
   lines += section("Back at another width", review.comebacks.map(wording.describe_comeback))
-  lines += section("Samples, compared with {review.latest.version}", traces(review.latest))
-  lines += section(
-    "In no sample, and could still move a customer's line breaks",
-    wording.describe_all(review.gaps.untried),
-  )
-  if not review.gaps.stand_ins.is_empty() {
-    lines += section("Set as stand-ins, since {review.latest.version} or this build lacks them", [
-      glyphs.spell_all(review.gaps.stand_ins),
-    ])
-  }
-
+  lines += section("Samples, compared with {version}", traces(review.latest))
+  lines += describe_gaps(review.gaps, version)
   var newer = review.latest
   for comparison in review.earlier {
-    heading =
-      "Compared with the earlier {comparison.version}, it's {comparison.verdict.description}"
-    if comparison.moved == newer.moved and not comparison.moved.is_empty() {
-      lines += section(heading, [
-        "The same lines move as from {newer.version}, for the same reasons.",
-      ])
-    } else {
-      lines += section(heading, traces(comparison))
-    }
-
+    lines += describe_earlier(comparison, newer)
     newer = comparison
   }
 
   lines
 }
 
-fn reason(review: Review) -> Text {
-  found = review.changes
-  var reasons = List<Text>()
-  if found.any(change => change is :units_per_em(_, _)) { reasons.push("changes the units per em") }
-  removed = found.count(change => change is :removed(_))
-  if removed > 0 { reasons.push("removes {removed.with_noun("glyph")}") }
-  widths = found.count(change => change is :width(_, _, _)) + review.comebacks.size
-  if widths > 0 { reasons.push("alters {widths.with_noun("shipped width")}") }
-  added = found.count(change => change is :added(_))
-  if added > 0 { reasons.push("adds {added.with_noun("glyph")}") }
-  pairs = found.count(change => change is :spacing(_, _, _, _))
-  if pairs > 0 { reasons.push("respaces {pairs.with_noun("pair")}") }
-  if reasons.is_empty() {
-    return "no measurement has changed since {review.latest.version}"
+fn describe_gaps(gaps: Gaps, version: Str) -> List<Text> {
+  untried = wording.describe_all(gaps.untried)
+  var lines = section("In no sample, and could still move a customer's line breaks", untried)
+  if not gaps.stand_ins.is_empty() {
+    heading = "Set as stand-ins, since {version} or this build lacks them"
+    lines += section(heading, [glyphs.spell_all(gaps.stand_ins)])
   }
 
-  moved = review.latest.moved.size
+  lines
+}
+
+fn describe_earlier(comparison: Comparison, newer: Comparison) -> List<Text> {
+  heading =
+    "From {comparison.version} it's {comparison.verdict.description}: {reason(comparison, 0)}."
+  if comparison.moved.is_empty() { return ["", heading] }
+  if comparison.moved != newer.moved { return section(heading, traces(comparison)) }
+  section(heading, ["The same lines move as from {newer.version}, for the same reasons."])
+}
+
+fn reason(comparison: Comparison, comebacks: Int) -> Text {
+  Counts { em_changed, removed, widths, added, pairs } = comparison.counts
+  var reasons = List<Text>()
+  if em_changed { reasons.push("changes the units per em") }
+  if removed > 0 { reasons.push("removes {removed.with_noun("glyph")}") }
+  altered = widths + comebacks
+  if altered > 0 { reasons.push("alters {altered.with_noun("shipped width")}") }
+  if added > 0 { reasons.push("adds {added.with_noun("glyph")}") }
+  if pairs > 0 { reasons.push("respaces {pairs.with_noun("pair")}") }
+  if reasons.is_empty() {
+    return "no measurement has changed since {comparison.version}"
+  }
+
+  moved = comparison.moved.size
   effect = if moved == 0 { "no sample" } else { moved.with_noun("sample") }
   "it {reasons.join(", ")}, and reflows {effect}"
 }

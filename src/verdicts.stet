@@ -1,6 +1,6 @@
 // Decides what kind of release a build would be.
 import json { Json }
-import ./changes { Change }
+import ./changes { Change, Counts }
 import ./coverage { Gaps }
 import ./font { Font }
 import ./glyphs { Glyph }
@@ -22,7 +22,7 @@ pub Release is Json
 pub data MovedSample { label: Text, reflows: List<Reflow> }
 
 // What the build means for a customer who has one release.
-pub data Comparison { version: Text, verdict: Verdict, moved: List<MovedSample> }
+pub data Comparison { version: Text, verdict: Verdict, counts: Counts, moved: List<MovedSample> }
 
 // A glyph that the latest release lacks, and that's back with another width than it last had.
 pub data Comeback { glyph: Glyph, version: Text, was: Int, now: Int }
@@ -66,7 +66,12 @@ fn compare_each(releases: [Release], font: Font, samples: [Sample]) -> List<Comp
 
 fn compare(release: Release, font: Font, found: [Change], samples: [Sample]) -> Comparison {
   moved = moved_samples(release.font, font, samples)
-  Comparison { version: release.version, verdict: classify(found, not moved.is_empty()), moved }
+  Comparison {
+    version: release.version,
+    verdict: classify(found, not moved.is_empty()),
+    counts: changes.count(found),
+    moved,
+  }
 }
 
 fn moved_samples(was: Font, now: Font, samples: [Sample]) -> List<MovedSample> {
