@@ -1,5 +1,50 @@
 #!/bin/sh
-# Runs the built program, $PROGRAM, in an empty folder.
+# Takes the example font through its releases with the built program, $PROGRAM, in an empty folder.
 set -eu
 
-"$PROGRAM" --help | grep -q usage
+example=$(dirname "$0")/../example
+
+# Runs the program, saves what it prints in the file out, and checks its exit code.
+expect_exit() {
+  expected_code=$1
+  shift
+  code=0
+  "$PROGRAM" "$@" > out 2>&1 || code=$?
+  if [ "$code" != "$expected_code" ]; then
+    echo "$*: expected exit code $expected_code, but got $code: $(cat out)"
+    exit 1
+  fi
+}
+
+expect_text() {
+  grep -qF -- "$1" out || { echo "expected '$1', but got: $(cat out)"; exit 1; }
+}
+
+expect_exit 2 check "$example/1.0"
+expect_exit 0 ship "$example/1.0" --first
+
+expect_exit 0 check "$example/1.1"
+expect_text 'is an addition: it adds 1 glyph, and reflows no sample.'
+expect_exit 0 ship "$example/1.1"
+
+expect_exit 1 check "$example/2.0"
+expect_text 'Line 1 has no room for "die", which fitted with 167 units to spare and is now 53 over:'
+expect_text '+120  spacing of T before a: -80 → -20 (2 times)'
+expect_exit 0 notes "$example/2.0"
+expect_text 'Documents set in 1.1 may reflow.'
+expect_exit 1 ship "$example/2.0"
+expect_exit 0 ship "$example/2.0" --breaking
+
+expect_exit 0 history 'Säntis Text'
+expect_text 'Säntis Text 1.0: the first release'
+expect_exit 0 list
+expect_text 'Säntis Text: 1.0 (addition), 1.1 (addition), 2.0 (breaking)'
+
+mv releases elsewhere
+expect_exit 0 check "$example/2.0" --archive elsewhere
+
+if [ -w /dev/full ]; then
+  code=0
+  "$PROGRAM" --archive elsewhere list > /dev/full 2> out || code=$?
+  [ "$code" = 3 ] || { echo "lost output gave exit code $code"; exit 1; }
+fi

@@ -1,0 +1,3 @@
+name Säntis Text
+version 1.0
+units-per-em 1000

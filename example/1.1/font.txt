@@ -1,0 +1,3 @@
+name Säntis Text
+version 1.1
+units-per-em 1000

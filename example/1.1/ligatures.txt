@@ -1,0 +1,2 @@
+f_i 530
+f_l 535
