@@ -35,9 +35,19 @@ fn Kerning.find(self, rules: Rules, right: Glyph) -> Spacing? {
 }
 
 // Finds the pairs that have a rule, so that nobody has to try every pair of a large font.
-pub type PairFinder { kerning: read Kerning, right_members: Map<GroupName, List<Glyph>> }
+pub type PairFinder {
+  pub readonly kerning: read Kerning,
+  right_members: Map<GroupName, List<Glyph>>,
+}
+  claim every glyph, group in @kerning.right_groups { is_member(@right_members, group, glyph) }
+
+spec fn is_member(members: Map<GroupName, List<Glyph>>, group: GroupName, glyph: Glyph) -> Bool {
+  members.get(group) is some(listed) and listed.has(glyph)
+}
 
 pub fn PairFinder.new(kerning: Kerning) -> PairFinder {
+  claim identical(result.kerning, kerning)
+
   var right_members = Map<GroupName, List<Glyph>>()
   for glyph, group in kerning.right_groups { right_members.get_or_insert(group, []).push(glyph) }
   PairFinder { kerning, right_members }
@@ -45,6 +55,10 @@ pub fn PairFinder.new(kerning: Kerning) -> PairFinder {
 
 // Adds each glyph that some rule pairs with `left`.
 pub fn PairFinder.add_partners(self, left: Glyph, edit partners: Set<Glyph>) {
+  claim every right: Glyph {
+    if (old partners).has(right) or @kerning.between(left, right) != 0 { partners.has(right) }
+  }
+
   if @kerning.glyph_rules.get(left) is some(rules) { @add_right_sides(rules, edit partners) }
   if @kerning.left_groups.get(left) is some(group)
       and @kerning.group_rules.get(group) is some(rules) {
@@ -53,8 +67,22 @@ pub fn PairFinder.add_partners(self, left: Glyph, edit partners: Set<Glyph>) {
 }
 
 fn PairFinder.add_right_sides(self, rules: Rules, edit partners: Set<Glyph>) {
-  for glyph, _ in rules.by_glyph { partners.add(glyph) }
-  for group, _ in rules.by_group {
+  claim every right: Glyph {
+    if (old partners).has(right) or @kerning.find(rules, right) is not none { partners.has(right) }
+  }
+
+  partners.extend(rules.by_glyph.keys())
+  groups = rules.by_group.keys()
+  spec before = partners
+  for at, group in groups {
+    invariant every right: Glyph {
+      if before.has(right) { partners.has(right) }
+    }
+
+    invariant every right, name in @kerning.right_groups {
+      if groups[..at].has(name) { partners.has(right) }
+    }
+
     if @right_members.get(group) is some(members) { partners.extend(members) }
   }
 }
