@@ -30,7 +30,17 @@ fn Galley.excess(self, start: Int, last: Int) -> Int {
   @words[start].width + @words[start + 1..last + 1].sum(word => word.gap + word.width) - @room
 }
 
+// Every paragraph of the sample breaks at the same words in both fonts.
+pub spec fn sets_alike(was: Setter, now: Setter, sample: Sample) -> Bool {
+  every paragraph in sample.paragraphs {
+    lines.break_lines(was.measure(paragraph.words), sample.room(was.font.units_per_em))
+      == lines.break_lines(now.measure(paragraph.words), sample.room(now.font.units_per_em))
+  }
+}
+
 pub fn find(was: Setter, now: Setter, sample: Sample) -> List<Reflow> {
+  claim result.is_empty() == sets_alike(was, now, sample)
+
   var reflows = List<Reflow>()
   for index, paragraph in sample.paragraphs {
     before = Galley.new(was, sample, paragraph.words)
@@ -42,6 +52,9 @@ pub fn find(was: Setter, now: Setter, sample: Sample) -> List<Reflow> {
 }
 
 fn compare(was: Galley, now: Galley, words: [Text], paragraph: Int) -> Reflow? {
+  claim (result is none)
+    == (lines.break_lines(was.words, was.room) == lines.break_lines(now.words, now.room))
+
   old_lines = lines.break_lines(was.words, was.room)
   new_lines = lines.break_lines(now.words, now.room)
   if old_lines == new_lines { return none }

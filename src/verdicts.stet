@@ -37,9 +37,54 @@ pub data Review {
   earlier: List<Comparison>,  // The newest comes first.
 }
 
+pub spec fn keeps_widths(was: Font, now: Font) -> Bool {
+  was.units_per_em == now.units_per_em
+    and every glyph, width in was.widths { now.widths.get(glyph) == width }
+}
+
+spec fn adds_nothing(was: Font, now: Font) -> Bool {
+  every glyph, _ in now.widths { was.widths.has(glyph) }
+}
+
+spec fn keeps_breaks(was: Font, now: Font, samples: [Sample]) -> Bool {
+  every sample in samples {
+    moves.sets_alike(Setter.new(was, now), Setter.new(now, was), sample)
+  }
+}
+
+// If the latest release lacks the glyph, it's as wide as in the last one that had it.
+spec fn is_back_as_it_was(releases: [Release], glyph: Glyph, width: Int) -> Bool {
+  every at in 0..releases.size - 1 {
+    if is_last_with(releases, at, glyph) {
+      releases[at].font.widths.get(glyph) is some(last) and last == width
+    }
+  }
+}
+
+spec fn is_last_with(releases: [Release], at: Int, glyph: Glyph) -> Bool {
+  0 <= at < releases.size
+    and releases[at].font.widths.has(glyph)
+    and every later in at + 1..releases.size { not releases[later].font.widths.has(glyph) }
+}
+
 // `releases` are in the order that they were shipped.
 pub fn review(releases: [Release], font: Font, samples: [Sample]) -> Review {
   require releases.size > 0
+
+  spec newest = releases[releases.size - 1].font
+  claim every change: Change {
+    result.changes.has(change) == changes.happened(change, newest, font)
+  }
+
+  // Whatever the samples do, nothing is removed or resized unless the build is breaking.
+  claim result.verdict is :breaking or keeps_widths(newest, font)
+  claim (result.verdict is not :breaking)
+    == (keeps_widths(newest, font)
+      and keeps_breaks(newest, font, samples)
+      and every glyph, width in font.widths { is_back_as_it_was(releases, glyph, width) })
+  claim if result.verdict is not :breaking {
+    (result.verdict is :fix) == adds_nothing(newest, font)
+  }
 
   last = releases.size - 1
   since_latest = changes.between(releases[last].font, font)
@@ -65,6 +110,18 @@ fn compare_each(releases: [Release], font: Font, samples: [Sample]) -> List<Comp
 }
 
 fn compare(release: Release, font: Font, found: [Change], samples: [Sample]) -> Comparison {
+  proved require every change: Change {
+    found.has(change) == changes.happened(change, release.font, font)
+  }
+
+  claim (result.verdict is not :breaking)
+    == (keeps_widths(release.font, font) and keeps_breaks(release.font, font, samples))
+  claim if result.verdict is not :breaking {
+    (result.verdict is :fix) == adds_nothing(release.font, font)
+  }
+
+  proof breaking_changes_are_found(release.font, font, found)
+  proof additions_are_found(release.font, font, found)
   moved = moved_samples(release.font, font, samples)
   Comparison {
     version: release.version,
@@ -74,7 +131,34 @@ fn compare(release: Release, font: Font, found: [Change], samples: [Sample]) -> 
   }
 }
 
+proof fn breaking_changes_are_found(was: Font, now: Font, found: [Change]) {
+  require every change: Change { found.has(change) == changes.happened(change, was, now) }
+  claim found.any(is_always_breaking) == not keeps_widths(was, now)
+
+  prove was.units_per_em == now.units_per_em
+    or found.has(:units_per_em(was.units_per_em, now.units_per_em))
+  prove every glyph, width in was.widths {
+    if now.widths.get(glyph) is some(after) {
+      after == width or found.has(:width(glyph, width, after))
+    } else {
+      found.has(:removed(glyph))
+    }
+  }
+
+  prove every change in found { changes.happened(change, was, now) }
+}
+
+proof fn additions_are_found(was: Font, now: Font, found: [Change]) {
+  require every change: Change { found.has(change) == changes.happened(change, was, now) }
+  claim found.any(change => change is :added(_)) == not adds_nothing(was, now)
+
+  prove every glyph, _ in now.widths { was.widths.has(glyph) or found.has(:added(glyph)) }
+  prove every change in found { changes.happened(change, was, now) }
+}
+
 fn moved_samples(was: Font, now: Font, samples: [Sample]) -> List<MovedSample> {
+  claim result.is_empty() == keeps_breaks(was, now, samples)
+
   old_setter = Setter.new(was, now)
   new_setter = Setter.new(now, was)
   var moved = List<MovedSample>()
@@ -99,14 +183,18 @@ pub fn is_always_breaking(change: Change) -> Bool {
 }
 
 fn find_comebacks(releases: [Release], font: Font) -> List<Comeback> {
-  var comebacks = List<Comeback>()
-  for glyph in font.widths.keys().sorted() {
-    at = releases.find_last_where(release => release.font.widths.has(glyph)) else continue
-    (was, now) = (releases[at].font.widths[glyph], font.widths[glyph])
-    if at < releases.size - 1 and was != now {
-      comebacks.push(Comeback { glyph, version: releases[at].version, was, now })
-    }
-  }
+  claim result.is_empty()
+    == every glyph, width in font.widths { is_back_as_it_was(releases, glyph, width) }
 
-  comebacks
+  font.widths.keys().sorted().filter_map(glyph => comeback(releases, glyph, font.widths[glyph]))
+}
+
+fn comeback(releases: [Release], glyph: Glyph, now: Int) -> Comeback? {
+  claim (result is none) == is_back_as_it_was(releases, glyph, now)
+
+  at = try releases.find_last_where(release => release.font.widths.has(glyph))
+  prove is_last_with(releases, at, glyph)
+  was = releases[at].font.widths[glyph]
+  if at == releases.size - 1 or was == now { return none }
+  Comeback { glyph, version: releases[at].version, was, now }
 }
