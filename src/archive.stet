@@ -8,6 +8,8 @@ import ./verdicts { Release, Verdict }
 pub data Entry { name: Text, verdict: Verdict, notes: List<Text>, release: Release }
 pub Entry is Json { is_saved = true }
 
+claim every entry: Entry { json.try_decode<Entry>(json.encode(entry)) == entry }
+
 pub data Damage { message: Text }
 
 // Another run saved a release of the same font, after this one had read the archive.

@@ -35,6 +35,11 @@ const exit_breaking: u8 = 1
 const exit_error: u8 = 2
 const exit_output_lost: u8 = 3
 
+// Nothing but `ship` writes, and all that it can do is add a file.
+claim never uses files except [files.read, io.make_folders, io.save_new]
+claim never uses io.save_new except [archive.add]
+claim never uses archive.add except [ship]
+
 // The run ends with this code and message.
 data Stop { code: u8, message: Text }
 
@@ -57,6 +62,13 @@ fn review_build(archive_folder: Path, candidate: Build) -> Review {
 }
 
 fn ship(archive_folder: Path, build_folder: Path, options: Ship) {
+  claim before archive.add(_, shipped_count, entry) {
+    last load_releases returned shipped
+      and shipped_count == shipped.size
+      and (options.breaking
+        or (entry.verdict is not :breaking and is_compatible(shipped, entry.release)))
+  }
+
   candidate = build.read(build_folder)
   releases = load_releases(archive_folder, candidate.name)
   if releases.any(release => release.version == candidate.version) {
@@ -80,7 +92,14 @@ fn ship(archive_folder: Path, build_folder: Path, options: Ship) {
   print(entry.notes)
 }
 
+spec fn is_compatible(shipped: [Release], next: Release) -> Bool {
+  latest = shipped.last() else return true
+  verdicts.keeps_widths(latest.font, next.font)
+}
+
 fn draft_entry(releases: [Release], candidate: Build) -> Entry {
+  claim result.verdict is :breaking or is_compatible(releases, result.release)
+
   name = candidate.name
   release = Release { version: candidate.version, font: candidate.font }
   if releases.is_empty() {
