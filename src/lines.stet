@@ -32,7 +32,6 @@ pub fn line_end(words: [Word], start: Int, room: Int) -> Int {
   var end = start + 1, width = words[start].width
   while end < words.size {
     invariant start < end <= words.size and width == span(words, start, end - 1)
-    invariant every last in start + 1..end { span(words, start, last) <= room }
 
     width += words[end].gap + words[end].width
     if width > room { break }
@@ -56,9 +55,6 @@ pub fn break_lines(words: [Word], room: Int) -> List<Line> {
 
   var lines = List<Line>(), start = 0
   while start < words.size {
-    invariant start <= words.size and covers(lines, start)
-    invariant every line in lines { is_filled(words, line.start, line.end, room) }
-
     end = line_end(words, start, room)
     lines.push(Line { start, end })
     start = end

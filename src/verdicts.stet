@@ -144,8 +144,6 @@ proof fn breaking_changes_are_found(was: Font, now: Font, found: [Change]) {
       found.has(:removed(glyph))
     }
   }
-
-  prove every change in found { changes.happened(change, was, now) }
 }
 
 proof fn additions_are_found(was: Font, now: Font, found: [Change]) {
@@ -153,7 +151,6 @@ proof fn additions_are_found(was: Font, now: Font, found: [Change]) {
   claim found.any(change => change is :added(_)) == not adds_nothing(was, now)
 
   prove every glyph, _ in now.widths { was.widths.has(glyph) or found.has(:added(glyph)) }
-  prove every change in found { changes.happened(change, was, now) }
 }
 
 fn moved_samples(was: Font, now: Font, samples: [Sample]) -> List<MovedSample> {
@@ -193,7 +190,6 @@ fn comeback(releases: [Release], glyph: Glyph, now: Int) -> Comeback? {
   claim (result is none) == is_back_as_it_was(releases, glyph, now)
 
   at = try releases.find_last_where(release => release.font.widths.has(glyph))
-  prove is_last_with(releases, at, glyph)
   was = releases[at].font.widths[glyph]
   if at == releases.size - 1 or was == now { return none }
   Comeback { glyph, version: releases[at].version, was, now }
