@@ -21,3 +21,27 @@
 5. Every moved break is traced to changes that really happened, and they account for the move to
    the last font unit.
 6. A shipped release is never changed or lost, and a breaking one is never saved unless I say so.
+
+## Other rules
+- Numbers have OpenType's ranges: widths 0 to 65,535, spacing -32,768 to 32,767, and units per em 16
+  to 16,384. A fraction is refused, never rounded. Sizes and columns are 0.01 to 1,000,000, with at
+  most two decimals.
+- A repeated row, a glyph in two groups of one side, or a pair or ligature with a glyph that has no
+  width is refused. So is a build with no samples. Only the first mistake is reported.
+- A ligature can't join a space. Glyphs are known by their characters, so there are no alternates.
+- The pairs of an added or removed glyph belong to that change, and aren't listed as spacing changes.
+- A sample's character that either font lacks is set as a stand-in: as wide in both as in the font
+  that has it, or else half an em, and never spaced or joined. The report names these.
+- Text isn't normalized, so `ä` and `a` with a combining mark are different. A no-break space is a
+  character like any other.
+- A line that fits exactly fits. A word that's wider than its column gets a line of its own.
+- Each column of a heading counts as a sample. Samples aren't saved: only the build's are used.
+- Ligatures that change side by side in a word are blamed together.
+- A font is known by its name, ignoring case and how accents were typed. A name with no releases is
+  refused except by `ship --first`, so that a typing mistake can't pass as a new font. A first
+  release is recorded as an addition.
+- A version is a label that can be shipped once. Releases are ordered by when they were shipped, so
+  enter a back catalogue from oldest to newest.
+- An unreadable, missing or stray file among a font's releases stops any command that needs them.
+  If someone deletes the newest file by hand, that can't be noticed.
+- If two runs ship the same font at once, the one that's overtaken saves nothing and says so.
