@@ -2,7 +2,8 @@
 import ./changes { Change }
 import ./font { Font }
 import ./glyphs
-import ./verdicts { Review }
+import ./samples { Sample }
+import ./verdicts { Release, Review }
 import ./wording { section }
 
 pub fn draft_first(title: Str, font: Font) -> List<Text> {
@@ -16,15 +17,10 @@ pub fn draft_first(title: Str, font: Font) -> List<Text> {
 }
 
 pub fn draft(title: Str, review: Review) -> List<Text> {
-  var lines: List<Text> = ["{title}: {review.verdict.description}", "", outlook(review)]
-  reflowing = review.earlier.filter(comparison => comparison.verdict is :breaking)
-  if not reflowing.is_empty() {
-    versions = reflowing.map(comparison => comparison.version).join(", ")
-    lines.push(
-      "Documents may {if review.verdict is :breaking { "also " } else { "" }}reflow if you're updating from {versions}."
-    )
-  }
+  claim warned_versions(review).is_empty() or result.has(warning(review))
 
+  var lines: List<Text> = ["{title}: {review.verdict.description}", "", outlook(review)]
+  if not warned_versions(review).is_empty() { lines.push(warning(review)) }
   breaking = describe_where(review.changes, verdicts.is_always_breaking)
   lines += section("Breaking", breaking + review.comebacks.map(wording.describe_comeback))
   lines += section("Added", describe_where(review.changes, change => change is :added(_)))
@@ -47,6 +43,47 @@ fn outlook(review: Review) -> Text {
     "Text that uses only the characters of {version} keeps its line breaks."
   } else {
     "No width has changed since {version} and no sample reflows, but a tight line elsewhere could."
+  }
+}
+
+fn warning(review: Review) -> Text {
+  also = if review.verdict is :breaking { "also " } else { "" }
+  "Documents may {also}reflow if you're updating from {warned_versions(review).join(", ")}."
+}
+
+fn warned_versions(review: Review) -> List<Text> {
+  claim every version: Text {
+    result.has(version)
+      == any each in review.earlier { each.version == version and each.verdict is :breaking }
+  }
+
+  review.earlier
+    .filter(comparison => comparison.verdict is :breaking)
+    .map(comparison => comparison.version)
+}
+
+// Customers who skipped a release are warned if, and only if, the build is breaking for theirs.
+pub proof fn the_right_customers_are_warned(
+  review: Review,
+  releases: [Release],
+  font: Font,
+  samples: [Sample],
+) {
+  require verdicts.judges_each_release(review, releases, font, samples)
+
+  spec skipped = releases[..releases.size - 1]
+  claim every version: Text {
+    warned_versions(review).has(version) == any release in skipped {
+      release.version == version and verdicts.verdict_from(release.font, font, samples) is :breaking
+    }
+  }
+
+  prove every at, release in skipped {
+    verdicts.is_about(review.earlier[skipped.size - 1 - at], release, font, samples)
+  }
+
+  prove every at, comparison in review.earlier {
+    verdicts.is_about(comparison, skipped[skipped.size - 1 - at], font, samples)
   }
 }
 

@@ -49,3 +49,11 @@ test "a fix still warns those who skipped a breaking release" {
   expect notes_for([font_of("a 1"), now, now], now)[3]
     == "Documents may reflow if you're updating from 1.0."
 }
+
+test "each earlier release is judged for itself, and the newest is named first" {
+  now = font_of(letters)
+  reflows = font_of(letters, kerning: "f i 1")
+  shipped = [reflows, font_of("space 1; a 2"), font_of("{letters}; z 2"), now, now]
+  expect notes_for(shipped, now)[3..] == ["Documents may reflow if you're updating from 1.2, 1.0."]
+  expect notes_for([shipped[1], now, now], now).size == 3
+}

@@ -67,6 +67,37 @@ spec fn is_last_with(releases: [Release], at: Int, glyph: Glyph) -> Bool {
     and every later in at + 1..releases.size { not releases[later].font.widths.has(glyph) }
 }
 
+// What the build is to a customer who has `was`.
+pub spec fn verdict_from(was: Font, now: Font, samples: [Sample]) -> Verdict {
+  opaque
+  if not (keeps_widths(was, now) and keeps_breaks(was, now, samples)) { return :breaking }
+  if adds_nothing(was, now) { :fix } else { :addition }
+}
+
+pub spec fn is_about(
+  comparison: Comparison,
+  release: Release,
+  font: Font,
+  samples: [Sample],
+) -> Bool {
+  comparison.version == release.version
+    and comparison.verdict == verdict_from(release.font, font, samples)
+}
+
+// Every release gets a verdict of its own, by the same rules and under its own version.
+pub spec fn judges_each_release(
+  review: Review,
+  releases: [Release],
+  font: Font,
+  samples: [Sample],
+) -> Bool {
+  review.earlier.size == releases.size - 1
+    and is_about(review.latest, releases[releases.size - 1], font, samples)
+    and every at, comparison in review.earlier {
+      is_about(comparison, releases[releases.size - 2 - at], font, samples)
+    }
+}
+
 // `releases` are in the order that they were shipped.
 pub fn review(releases: [Release], font: Font, samples: [Sample]) -> Review {
   require releases.size > 0
@@ -86,6 +117,8 @@ pub fn review(releases: [Release], font: Font, samples: [Sample]) -> Review {
     (result.verdict is :fix) == adds_nothing(newest, font)
   }
 
+  claim judges_each_release(result, releases, font, samples)
+
   last = releases.size - 1
   since_latest = changes.between(releases[last].font, font)
   latest = compare(releases[last], font, since_latest, samples)
@@ -101,6 +134,11 @@ pub fn review(releases: [Release], font: Font, samples: [Sample]) -> Review {
 }
 
 fn compare_each(releases: [Release], font: Font, samples: [Sample]) -> List<Comparison> {
+  claim result.size == releases.size
+  claim every at, comparison in result {
+    is_about(comparison, releases[releases.size - 1 - at], font, samples)
+  }
+
   var comparisons = List<Comparison>()
   for release in reverse releases {
     comparisons.push(compare(release, font, changes.between(release.font, font), samples))
@@ -114,11 +152,7 @@ fn compare(release: Release, font: Font, found: [Change], samples: [Sample]) -> 
     found.has(change) == changes.happened(change, release.font, font)
   }
 
-  claim (result.verdict is not :breaking)
-    == (keeps_widths(release.font, font) and keeps_breaks(release.font, font, samples))
-  claim if result.verdict is not :breaking {
-    (result.verdict is :fix) == adds_nothing(release.font, font)
-  }
+  claim is_about(result, release, font, samples)
 
   proof breaking_changes_are_found(release.font, font, found)
   proof additions_are_found(release.font, font, found)
