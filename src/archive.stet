@@ -63,6 +63,9 @@ fn is_hidden(name: Str) -> Bool { name.starts_with(".") }
 // Saves the release that follows the `shipped_count` that it was compared with. If that place has
 // been taken since, nothing is saved, so no lock is needed.
 pub fn add(archive: Path, shipped_count: Int, entry: Entry) {
+  claim before io.save_new(_, contents) { contents == json.encode(entry) + "\n" }
+  claim if succeeds { io.save_new returned _ }
+
   folder: Path = "{archive}/{folder_name(entry.name)}"
   io.make_folders(folder)
   io.save_new(

@@ -8,7 +8,7 @@ import ./build { Build }
 import ./release_notes
 import ./report
 import ./rows { Mistake }
-import ./verdicts { Release, Review }
+import ./verdicts { Release, Review, Verdict }
 
 // Decides whether a new build of a font would move line breaks in customers' documents.
 data Options {
@@ -44,6 +44,12 @@ claim never uses archive.add except [ship]
 data Stop { code: u8, message: Text }
 
 fn check(archive_folder: Path, build_folder: Path) -> u8 {
+  claim if succeeds {
+    last build.read returned candidate
+      and last load_releases returned shipped
+      and result == if due_verdict(shipped, candidate) is :breaking { 1 } else { 0 }
+  }
+
   candidate = build.read(build_folder)
   review = review_build(archive_folder, candidate)
   print(report.write(candidate.title(), review))
@@ -68,6 +74,25 @@ fn ship(archive_folder: Path, build_folder: Path, options: Ship) {
       and (options.breaking
         or (entry.verdict is not :breaking and is_compatible(shipped, entry.release)))
   }
+
+  // The releases are those of the build's font, in the archive that it's saved to.
+  claim before build.read(folder) { folder == build_folder }
+  claim before load_releases(folder, name) {
+    folder == archive_folder and last build.read returned candidate and name == candidate.name
+  }
+
+  // What's saved is the build that was read, as a new version, with the verdict that it's due.
+  claim before archive.add(folder, _, entry) {
+    folder == archive_folder
+      and last build.read returned candidate
+      and last load_releases returned shipped
+      and is_record_of(entry, candidate)
+      and entry.verdict == due_verdict(shipped, candidate)
+      and options.first == shipped.is_empty()
+      and every release in shipped { release.version != candidate.version }
+  }
+
+  claim if succeeds { archive.add returned _ }
 
   candidate = build.read(build_folder)
   releases = load_releases(archive_folder, candidate.name)
@@ -97,7 +122,18 @@ spec fn is_compatible(shipped: [Release], next: Release) -> Bool {
   verdicts.keeps_widths(latest.font, next.font)
 }
 
+spec fn due_verdict(shipped: [Release], candidate: Build) -> Verdict {
+  verdicts.due_verdict(shipped, candidate.font, candidate.samples)
+}
+
+spec fn is_record_of(entry: Entry, candidate: Build) -> Bool {
+  entry.name == candidate.name
+    and entry.release.version == candidate.version
+    and identical(entry.release.font, candidate.font)
+}
+
 fn draft_entry(releases: [Release], candidate: Build) -> Entry {
+  claim is_record_of(result, candidate) and result.verdict == due_verdict(releases, candidate)
   claim result.verdict is :breaking or is_compatible(releases, result.release)
 
   name = candidate.name
@@ -145,6 +181,11 @@ fn list(archive_folder: Path) {
 }
 
 fn load_releases(archive_folder: Path, name: Str) -> List<Release> {
+  claim before archive.load(folder, font_name) { folder == archive_folder and font_name == name }
+  claim if succeeds {
+    last archive.load returned entries and identical(result, entries.map(entry => entry.release))
+  }
+
   var releases = List<Release>()
   for entry in take archive.load(archive_folder, name) { releases.push(take entry.release) }
   releases

@@ -46,6 +46,42 @@ test "a breaking change is only shipped on request" with scenarios {
   })
 }
 
+test "a character that's back at another width is only shipped on request" with scenarios {
+  with_builds(() => {
+    write_build("3", widths: letters.replace("z 2", ""))
+    expect run_command("ship 3 --breaking").exit_code == 0
+    write_build("4", widths: letters.replace("z 2", "z 3"))
+    expect run_command("ship 4").exit_code == 1
+    expect run_command("ship 4 --breaking").stdout
+      .contains("Breaking\n  width of z, last shipped in 1.0: 2 → 3\n")
+    expect run_command("list").stdout == "Säntis: 1.0 (addition), 3 (breaking), 4 (breaking)\n"
+  })
+}
+
+test "every kind of measurement comes back from the archive" with scenarios {
+  with_builds(() => {
+    write_build("3", kerning: "left @l = a f\nright @r = i z\n@l @r -1\n@l a -2\nz @r -3\nf_i a 4")
+    write_file("3/ligatures.txt", "f_i 3")
+    write_file("3/font.txt", "name Säntis\nversion 3\nunits-per-em 2048")
+    expect run_command("ship 3 --breaking").exit_code == 0
+    expect headline("check 3") == "0 Säntis 3 is a fix: no measurement has changed since 3."
+    expect headline("check 1.0")
+      == "1 Säntis 1.0 is a breaking change: it changes the units per em, removes 1 glyph, "
+        + "respaces 8 pairs, and reflows 1 sample."
+  })
+}
+
+test "the latest release is the one shipped last, whatever its version" with scenarios {
+  with_builds(() => {
+    for version in reverse 2..=12 {
+      write_build("{version}")
+      expect headline("ship {version}") == "0 Säntis {version}: a fix"
+    }
+
+    expect headline("check 1.0") == "0 Säntis 1.0 is a fix: no measurement has changed since 2."
+  })
+}
+
 test "a shipped release can't be replaced" with scenarios {
   with_builds(() => {
     saved = read_file("releases/säntis/0001.json") else panic("1.0 was shipped")

@@ -74,6 +74,16 @@ pub spec fn verdict_from(was: Font, now: Font, samples: [Sample]) -> Verdict {
   if adds_nothing(was, now) { :fix } else { :addition }
 }
 
+// What the build is to the foundry. A first release is an addition.
+pub spec fn due_verdict(releases: [Release], font: Font, samples: [Sample]) -> Verdict {
+  newest = releases.last() else return :addition
+  if not every glyph, width in font.widths { is_back_as_it_was(releases, glyph, width) } {
+    return :breaking
+  }
+
+  verdict_from(newest.font, font, samples)
+}
+
 pub spec fn is_about(
   comparison: Comparison,
   release: Release,
@@ -117,6 +127,7 @@ pub fn review(releases: [Release], font: Font, samples: [Sample]) -> Review {
     (result.verdict is :fix) == adds_nothing(newest, font)
   }
 
+  claim result.verdict == due_verdict(releases, font, samples)
   claim judges_each_release(result, releases, font, samples)
 
   last = releases.size - 1
