@@ -17,9 +17,38 @@ pub data Kerning {
   group_rules: Map<GroupName, Rules> = Map(),
 }
 
-// Returns a pair's final spacing. As in UFO sources, the first of these rules that exists wins:
-// glyph and glyph, glyph and group, group and glyph, group and group.
+// One side of a spacing rule.
+pub type Side = glyph(Glyph) | group(GroupName)
+
+spec fn Kerning.rule(self, left: Side?, right: Side?) -> Spacing? {
+  rules = try match try left {
+    :glyph(glyph) => @glyph_rules.get(glyph)
+    :group(name) => @group_rules.get(name)
+  }
+
+  match try right {
+    :glyph(glyph) => try rules.by_glyph.get(glyph)
+    :group(name) => try rules.by_group.get(name)
+  }
+}
+
+spec fn group_of(glyph: Glyph, groups: Map<Glyph, GroupName>) -> Side? {
+  :group(try groups.get(glyph))
+}
+
+// Returns a pair's final spacing.
 pub fn Kerning.between(self, left: Glyph, right: Glyph) -> Spacing {
+  spec left_group = group_of(left, @left_groups)
+  spec right_group = group_of(right, @right_groups)
+
+  // As in UFO sources, the first of these rules that exists wins.
+  claim result
+    == (@rule(:glyph(left), :glyph(right))
+      else @rule(:glyph(left), right_group)
+      else @rule(left_group, :glyph(right))
+      else @rule(left_group, right_group)
+      else 0)
+
   if @glyph_rules.get(left) is some(rules) and @find(rules, right) is some(spacing) {
     return spacing
   }

@@ -25,8 +25,25 @@ pub data Sample { title: Text, size: Length, column: Length, paragraphs: List<Pa
 
 pub fn Sample.label(self) -> Text { "\"{@title}\", {@size} in {@column}" }
 
+// An inch is 72 points or 25.4 millimetres.
+spec fn in_ten_inches(unit: Unit) -> Int {
+  match unit {
+    :pt => 720
+    :mm => 254
+  }
+}
+
+// An em is as long as the type size, so a line fits if `units / units_per_em * size <= column`.
+// This is that in inches, multiplied out so that nothing is rounded.
+spec fn Sample.fits(self, units: Int, units_per_em: Int) -> Bool {
+  units * @size.amount.units * in_ten_inches(@column.unit)
+    <= units_per_em * @column.amount.units * in_ten_inches(@size.unit)
+}
+
 // Returns the most font units that fit on a line. Widths are whole, so rounding down loses nothing.
 pub fn Sample.room(self, units_per_em: UnitsPerEm) -> Int {
+  claim every units: Int { (units <= result) == @fits(units, units_per_em) }
+
   @column.steps() * units_per_em / @size.steps()
 }
 

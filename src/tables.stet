@@ -2,7 +2,7 @@
 // repeats another, is a mistake.
 import ./font { UnitsPerEm, Width }
 import ./glyphs { Glyph }
-import ./kerning { GroupName, Kerning, Rules }
+import ./kerning { GroupName, Kerning, Rules, Side }
 import ./rows { Mistake, Row }
 
 pub data Header { name: Text, version: Text, units_per_em: UnitsPerEm }
@@ -67,9 +67,6 @@ fn add_width(edit widths: Map<Glyph, Width>, row: Row) -> Glyph {
   widths[glyph] = row.number(width, 0, 65_535)
   glyph
 }
-
-// One side of a spacing rule.
-type Side = glyph(Glyph) | group(GroupName)
 
 // The groups that are declared for one side of a pair.
 type Groups { names: Set<GroupName> = Set(), by_member: Map<Glyph, GroupName> = Map() }
