@@ -2,6 +2,7 @@
 import json { Json }
 import ./glyphs { Glyph }
 import ./kerning { Kerning }
+import ./typesetting
 
 // These ranges are all that an OpenType file can hold.
 pub type UnitsPerEm = Int where 16 <= it <= 16_384
@@ -16,5 +17,7 @@ pub data Font {
 pub Font is Json
 
 pub fn Font.has_characters(self, text: Str) -> Bool {
+  claim result == typesetting.can_write(self, text)
+
   glyphs.characters(text).all(character => @widths.has(character))
 }

@@ -2,15 +2,19 @@
 import ./font { Font }
 import ./glyphs { Glyph }
 import ./lines { Word }
+import ./typesetting
 
 // Sets text in `font`, for comparison with `other`.
 //
 // A customer's program takes a missing character from some fallback font, which can't be known
 // here. So a character that either font lacks is set as a stand-in, which is equally wide in both
 // and is never spaced or joined. It moves no break, and the text around it is still compared.
-pub type Setter { pub readonly font: read Font, other: read Font, longest_glyph: Int }
+pub type Setter { pub readonly font: read Font, pub readonly other: read Font, longest_glyph: Int }
+  claim every glyph, _ in @font.widths { glyph.char_count() <= @longest_glyph }
 
 pub fn Setter.new(font: Font, other: Font) -> Setter {
+  claim identical(result.font, font) and identical(result.other, other)
+
   Setter {
     font,
     other,
@@ -24,8 +28,13 @@ pub fn Setter.is_stand_in(self, glyph: Glyph) -> Bool {
 
 // Works from the left, and takes the longest ligature at each place.
 pub fn Setter.shape(self, word: Str) -> List<Glyph> {
+  claim result == typesetting.shaped(@font, @other, word)
+
   var shaped = List<Glyph>(), rest = word
   while not rest.is_empty() {
+    invariant shaped + typesetting.shaped(@font, @other, rest)
+      == typesetting.shaped(@font, @other, word)
+
     glyph = @first_glyph(rest)
     shaped.push(glyph)
     rest = rest[glyph.size..]
@@ -37,6 +46,8 @@ pub fn Setter.shape(self, word: Str) -> List<Glyph> {
 pub fn Setter.shape_line(self, words: [Text]) -> List<Glyph> { @shape(words.join(glyphs.space)) }
 
 fn Setter.first_glyph(self, text: Str) -> Glyph {
+  claim result == typesetting.first_glyph(@font, @other, text)
+
   for length in reverse 2..=@longest_glyph {
     joined = text.first_chars(length)
     if @font.widths.has(joined) and @other.has_characters(joined) { return joined }
