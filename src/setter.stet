@@ -58,11 +58,15 @@ fn Setter.first_glyph(self, text: Str) -> Glyph {
 
 // A character that neither font has gets half an em.
 pub fn Setter.width(self, glyph: Glyph) -> Int {
+  claim result == typesetting.width(@font, @other, glyph)
+
   if @font.widths.get(glyph) is some(width) { return width }
   @other.widths.get(glyph) else (min(@font.units_per_em, @other.units_per_em) / 2)
 }
 
 pub fn Setter.spacing(self, left: Glyph, right: Glyph) -> Int {
+  claim result == typesetting.spacing(@font, @other, left, right)
+
   if @is_stand_in(left) or @is_stand_in(right) { 0 } else { @font.kerning.between(left, right) }
 }
 
@@ -72,15 +76,29 @@ pub fn Setter.advance(self, run: [Glyph], at: Int) -> Int {
 }
 
 pub fn Setter.measure(self, words: [Text]) -> List<Word> {
+  claim result.size == words.size
+  claim every at, word in result {
+    word.width == typesetting.word_width(@font, @other, words[at])
+      and word.gap == typesetting.gap(@font, @other, words, at)
+  }
+
   var measured = List<Word>(), previous: Glyph? = none
-  for word in words {
+  for done, word in words {
+    invariant previous
+      == if done == 0 { none } else { typesetting.shaped(@font, @other, words[done - 1]).last() }
+
     run = @shape(word)
     var gap = 0, width = 0
     if previous is some(last) {
       gap = @spacing(last, glyphs.space) + @width(glyphs.space) + @spacing(glyphs.space, run[0])
     }
 
-    for at in 0..run.size { width += @advance(run, at) }
+    for at in 0..run.size {
+      invariant width == typesetting.run_width(@font, @other, run[..at])
+
+      width += @advance(run, at)
+    }
+
     measured.push(Word { gap, width })
     previous = run.last()
   }

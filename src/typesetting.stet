@@ -6,9 +6,9 @@ import ./font { Font }
 import ./glyphs { Glyph }
 
 // To a proof, a string is any bytes. These are the ones that a program can hold.
-spec fn has_glyph(font: Font, glyph: [u8]) -> Bool {
-  is_utf8(glyph) and glyph.size <= 1 << 48 and font.widths.has(glyph)
-}
+spec fn is_text(bytes: [u8]) -> Bool { is_utf8(bytes) and bytes.size <= 1 << 48 }
+
+spec fn has_glyph(font: Font, glyph: [u8]) -> Bool { is_text(glyph) and font.widths.has(glyph) }
 
 pub spec fn can_write(font: Font, text: Str) -> Bool {
   every character in text.chars { has_glyph(font, "{character}") }
@@ -38,4 +38,43 @@ pub spec fn shaped(font: Font, other: Font, text: Str) -> [Glyph] {
   if text.size == 0 { return [] }
   glyph = first_glyph(font, other, text)
   [glyph] + shaped(font, other, text[glyph.size..])
+}
+
+pub spec fn is_stand_in(font: Font, other: Font, glyph: [u8]) -> Bool {
+  glyph.char_count() <= 1 and not (has_glyph(font, glyph) and has_glyph(other, glyph))
+}
+
+pub spec fn width(font: Font, other: Font, glyph: [u8]) -> Int {
+  opaque
+  if has_glyph(font, glyph) { return font.widths[glyph] }
+  if has_glyph(other, glyph) { return other.widths[glyph] }
+  min(font.units_per_em, other.units_per_em) / 2
+}
+
+pub spec fn spacing(font: Font, other: Font, left: [u8], right: [u8]) -> Int {
+  opaque
+  if not (is_text(left) and is_text(right)) { return 0 }
+  if is_stand_in(font, other, left) or is_stand_in(font, other, right) { return 0 }
+  font.kerning.between(left, right)
+}
+
+// The widths of the glyphs, and the spacing between each and the next.
+pub spec fn run_width(font: Font, other: Font, run: [Glyph]) -> Int {
+  last = run.last() else return 0
+  before = run[..run.size - 1]
+  run_width(font, other, before)
+    + (if before.last() is some(left) { spacing(font, other, left, last) } else { 0 })
+    + width(font, other, last)
+}
+
+pub spec fn word_width(font: Font, other: Font, word: Str) -> Int {
+  run_width(font, other, shaped(font, other, word))
+}
+
+// The space before the word at `at`, with its spacing on both sides.
+pub spec fn gap(font: Font, other: Font, words: [Text], at: Int) -> Int {
+  if not 0 < at < words.size { return 0 }
+  left = shaped(font, other, words[at - 1]).last() else return 0
+  right = shaped(font, other, words[at]).first() else return 0
+  spacing(font, other, left, " ") + width(font, other, " ") + spacing(font, other, " ", right)
 }
