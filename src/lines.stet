@@ -8,7 +8,7 @@ pub data Word { gap: Int, width: Int }
 pub data Line { start: Int, end: Int }
 
 // The width of the words from `start` to `last`, when they're set on one line.
-spec fn span(words: [Word], start: Int, last: Int) -> Int {
+pub spec fn span(words: [Word], start: Int, last: Int) -> Int {
   if not 0 <= start <= last < words.size { return 0 }
   if last == start {
     words[start].width
@@ -18,7 +18,7 @@ spec fn span(words: [Word], start: Int, last: Int) -> Int {
 }
 
 // Each word after the line's first fits, and the next one wouldn't.
-spec fn is_filled(words: [Word], start: Int, end: Int, room: Int) -> Bool {
+pub spec fn is_filled(words: [Word], start: Int, end: Int, room: Int) -> Bool {
   0 <= start < end <= words.size
     and every last in start + 1..end { span(words, start, last) <= room }
     and (end == words.size or span(words, start, end) > room)
@@ -42,11 +42,17 @@ pub fn line_end(words: [Word], start: Int, room: Int) -> Int {
 }
 
 // The lines hold the first `count` words, each once and in order.
-spec fn covers(lines: [Line], count: Int) -> Bool {
+pub spec fn covers(lines: [Line], count: Int) -> Bool {
   last = lines.last() else return count == 0
   lines[0].start == 0
     and last.end == count
     and every at in 1..lines.size { lines[at].start == lines[at - 1].end }
+}
+
+// Each line starts where the one above ends, so the ends say all that there is to say.
+pub proof fn ends_decide(first: [Line], first_count: Int, second: [Line], second_count: Int) {
+  require covers(first, first_count), covers(second, second_count)
+  claim (first == second) == (first.map(line => line.end) == second.map(line => line.end))
 }
 
 pub fn break_lines(words: [Word], room: Int) -> List<Line> {

@@ -1,4 +1,3 @@
-import ./font { Font }
 import ./sketches { Column, Edit, SampleWord, Sketch, font_of, sample_of }
 
 fn reflows_of(was: Font, now: Font, sample: Sample) -> List<Reflow> {

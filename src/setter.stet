@@ -22,6 +22,10 @@ pub fn Setter.new(font: Font, other: Font) -> Setter {
   }
 }
 
+pub spec fn Setter.is_paired_with(self, partner: Setter) -> Bool {
+  identical(@font, partner.other) and identical(@other, partner.font)
+}
+
 pub fn Setter.is_stand_in(self, glyph: Glyph) -> Bool {
   not (@font.widths.has(glyph) and @other.widths.has(glyph)) and not glyphs.is_ligature(glyph)
 }
@@ -76,11 +80,8 @@ pub fn Setter.advance(self, run: [Glyph], at: Int) -> Int {
 }
 
 pub fn Setter.measure(self, words: [Text]) -> List<Word> {
-  claim result.size == words.size
-  claim every at, word in result {
-    word.width == typesetting.word_width(@font, @other, words[at])
-      and word.gap == typesetting.gap(@font, @other, words, at)
-  }
+  require words.all(word => not word.is_empty())
+  claim typesetting.are_measured(@font, @other, words, result)
 
   var measured = List<Word>(), previous: Glyph? = none
   for done, word in words {

@@ -2,11 +2,16 @@
 // they call none of the code in setter.stet, so a slip there can't change them too.
 //
 // Text is set in `font`, for comparison with `other`. To set it in one font alone, pass that twice.
+part proofs/typesetting
+
 import ./font { Font }
 import ./glyphs { Glyph }
+import ./lines { Line, Word }
 
 // To a proof, a string is any bytes. These are the ones that a program can hold.
 spec fn is_text(bytes: [u8]) -> Bool { is_utf8(bytes) and bytes.size <= 1 << 48 }
+
+pub spec fn is_word(bytes: [u8]) -> Bool { is_text(bytes) and bytes.size > 0 }
 
 spec fn has_glyph(font: Font, glyph: [u8]) -> Bool { is_text(glyph) and font.widths.has(glyph) }
 
@@ -35,7 +40,7 @@ pub spec fn first_glyph(font: Font, other: Font, text: Str) -> Str {
 pub spec fn shaped(font: Font, other: Font, text: Str) -> [Glyph] {
   decreases text.size
 
-  if text.size == 0 { return [] }
+  if not is_word(text) { return [] }
   glyph = first_glyph(font, other, text)
   [glyph] + shaped(font, other, text[glyph.size..])
 }
@@ -77,4 +82,38 @@ pub spec fn gap(font: Font, other: Font, words: [Text], at: Int) -> Int {
   left = shaped(font, other, words[at - 1]).last() else return 0
   right = shaped(font, other, words[at]).first() else return 0
   spacing(font, other, left, " ") + width(font, other, " ") + spacing(font, other, " ", right)
+}
+
+pub spec fn shaped_line(font: Font, other: Font, words: [Text]) -> [Glyph] {
+  last = words.last() else return []
+  if words.size == 1 { return shaped(font, other, last) }
+  shaped_line(font, other, words[..words.size - 1]) + [" "] + shaped(font, other, last)
+}
+
+// A paragraph, in a column that's `room` units wide.
+pub spec data Page { font: Font, other: Font, words: List<Text>, room: Int }
+
+// The width of the words from `start` to `last`, when they're set on one line.
+pub spec fn Page.line_width(self, start: Int, last: Int) -> Int {
+  opaque
+  if not 0 <= start <= last < @words.size { return 0 }
+  run_width(@font, @other, shaped_line(@font, @other, @words[start..last + 1]))
+}
+
+// A line that has the words from `start` up to `next` takes more, until one doesn't fit.
+pub spec fn Page.line_end(self, start: Int, next: Int) -> Int {
+  decreases @words.size - next
+  claim result >= next
+
+  if next >= @words.size or @line_width(start, next) > @room { return next }
+  @line_end(start, next + 1)
+}
+
+// Where each line ends, from the one that begins at `start`.
+pub spec fn Page.breaks(self, start: Int) -> [Int] {
+  decreases @words.size - start
+
+  if start >= @words.size { return [] }
+  end = @line_end(start, start + 1)
+  [end] + @breaks(end)
 }

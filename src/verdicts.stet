@@ -47,9 +47,7 @@ spec fn adds_nothing(was: Font, now: Font) -> Bool {
 }
 
 spec fn keeps_breaks(was: Font, now: Font, samples: [Sample]) -> Bool {
-  every sample in samples {
-    moves.sets_alike(Setter.new(was, now), Setter.new(now, was), sample)
-  }
+  every sample in samples { moves.sets_alike(was, now, sample) }
 }
 
 // If the latest release lacks the glyph, it's as wide as in the last one that had it.
