@@ -2,6 +2,7 @@
 import ./changes { Change }
 import ./font { Font }
 import ./glyphs
+import ./outlook { Outlook }
 import ./samples { Sample }
 import ./verdicts { Release, Review }
 import ./wording { section }
@@ -17,9 +18,14 @@ pub fn draft_first(title: Str, font: Font) -> List<Text> {
 }
 
 pub fn draft(title: Str, review: Review) -> List<Text> {
+  claim result.get(2) == describe_outlook(outlook.of(review), review.latest.version)
   claim warned_versions(review).is_empty() or result.has(warning(review))
 
-  var lines: List<Text> = ["{title}: {review.verdict.description}", "", outlook(review)]
+  var lines: List<Text> = [
+    "{title}: {review.verdict.description}",
+    "",
+    describe_outlook(outlook.of(review), review.latest.version),
+  ]
   if not warned_versions(review).is_empty() { lines.push(warning(review)) }
   breaking = describe_where(review.changes, verdicts.is_always_breaking)
   lines += section("Breaking", breaking + review.comebacks.map(wording.describe_comeback))
@@ -31,18 +37,14 @@ pub fn draft(title: Str, review: Review) -> List<Text> {
   lines
 }
 
-fn outlook(review: Review) -> Text {
-  version = review.latest.version
-  if review.verdict is :breaking {
-    "Documents set in {version} may reflow. Check their line breaks after you update."
-  } else if review.changes.is_empty() {
-    "No measurement has changed, so documents set in {version} keep their line breaks."
-  } else if review.changes.all(
-    change => change is :added(glyph) and not glyphs.is_ligature(glyph)
-  ) {
-    "Text that uses only the characters of {version} keeps its line breaks."
-  } else {
-    "No width has changed since {version} and no sample reflows, but a tight line elsewhere could."
+fn describe_outlook(prospect: Outlook, version: Str) -> Text {
+  match prospect {
+    :may_reflow =>
+      "Documents set in {version} may reflow. Check their line breaks after you update."
+    :keeps_all_text =>
+      "No measurement has changed, so documents set in {version} keep their line breaks."
+    :keeps_old_text => "Text that uses only the characters of {version} keeps its line breaks."
+    :keeps_samples => "No width has changed since {version} and no sample reflows, but a tight line elsewhere could."
   }
 }
 

@@ -1,4 +1,4 @@
-import ./sketches { font_of, sample_of }
+import ./sketches { Column, Edit, Mark, SampleWord, Sketch, font_of, sample_of }
 import ./verdicts { Release }
 
 const letters = "space 1; a 2; f 2; i 2"
@@ -42,6 +42,31 @@ test "line breaks are only promised where no existing text can move" {
     == "Text that uses only the characters of 1.0 keeps its line breaks."
   expect notes_for([was], each(font_of(letters, "f_i 3"), font_of(letters, kerning: "f f 1")))[2]
     == "No width has changed since 1.0 and no sample reflows, but a tight line elsewhere could."
+}
+
+// The sample is one word, which can't move, so it vouches for nothing.
+test "a plain typesetter keeps the line breaks that the notes promise" (
+  history: List<Edit>,
+  new_mark: Mark,
+  step: Edit,
+  more_words: List<SampleWord>,
+  column: Column,
+) {
+  now = Sketch {}.edited(history)
+  undone: List<Edit> = each([], [:remove(new_mark)], [step], [:remove(new_mark), step])
+  was = now.edited(undone)
+  releases = [Release { version: "1", font: was.ungrouped().font() }]
+  promise = draft("Rigi 2", verdicts.review(releases, now.font(), [sample_of("x", 1)]))[2]
+  words = (SampleWord.all + more_words).map(word => "{word.name}")
+  if promise.ends_with("documents set in 1 keep their line breaks.") {
+    expect now.set(words, column, now) == was.set(words, column, was)
+  } else if promise == "Text that uses only the characters of 1 keeps its line breaks." {
+    if not was.has(:space) { return }
+    old_words = words.filter(word => was.can_write(word))
+    expect now.set(old_words, column, now) == was.set(old_words, column, was)
+  } else {
+    expect not promise.contains("keep")
+  }
 }
 
 test "a fix still warns those who skipped a breaking release" {

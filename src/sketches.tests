@@ -152,7 +152,8 @@ pub type Column = Int where 1 <= it <= 60
 pub fn Sketch.measure(self, text: Str, other: Sketch) -> Int {
   var total = 0, at = 0, previous: Mark? = none
   while at < text.size {
-    usable = @marks().filter(mark => text[at..].starts_with(mark.text) and other.can_write(mark))
+    usable =
+      @marks().filter(mark => text[at..].starts_with(mark.text) and other.can_write(mark.text))
     if usable.max_by(mark => mark.text.size) is some(mark) {
       total += @widths[mark]
       if previous is some(left) { total += @spacing(left, mark) }
@@ -168,8 +169,8 @@ pub fn Sketch.measure(self, text: Str, other: Sketch) -> Int {
   total
 }
 
-fn Sketch.can_write(self, mark: Mark) -> Bool {
-  mark.text.char_list().all(letter => @marks().any(part => part.text == "{letter}"))
+pub fn Sketch.can_write(self, text: Str) -> Bool {
+  text.char_list().all(letter => @marks().any(part => part.text == "{letter}"))
 }
 
 fn Sketch.stand_in_width(self, letter: Str, other: Sketch) -> Int {

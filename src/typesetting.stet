@@ -13,7 +13,7 @@ spec fn is_text(bytes: [u8]) -> Bool { is_utf8(bytes) and bytes.size <= 1 << 48 
 
 pub spec fn is_word(bytes: [u8]) -> Bool { is_text(bytes) and bytes.size > 0 }
 
-spec fn has_glyph(font: Font, glyph: [u8]) -> Bool { is_text(glyph) and font.widths.has(glyph) }
+pub spec fn has_glyph(font: Font, glyph: [u8]) -> Bool { is_text(glyph) and font.widths.has(glyph) }
 
 pub spec fn can_write(font: Font, text: Str) -> Bool {
   every character in text.chars { has_glyph(font, "{character}") }

@@ -42,7 +42,7 @@ pub spec fn keeps_widths(was: Font, now: Font) -> Bool {
     and every glyph, width in was.widths { now.widths.get(glyph) == width }
 }
 
-spec fn adds_nothing(was: Font, now: Font) -> Bool {
+pub spec fn adds_nothing(was: Font, now: Font) -> Bool {
   every glyph, _ in now.widths { was.widths.has(glyph) }
 }
 
@@ -174,7 +174,7 @@ fn compare(release: Release, font: Font, found: [Change], samples: [Sample]) -> 
   }
 }
 
-proof fn breaking_changes_are_found(was: Font, now: Font, found: [Change]) {
+pub proof fn breaking_changes_are_found(was: Font, now: Font, found: [Change]) {
   require every change: Change { found.has(change) == changes.happened(change, was, now) }
   claim found.any(is_always_breaking) == not keeps_widths(was, now)
 
