@@ -1,4 +1,3 @@
-import ./font { Font }
 import ./sketches { font_of }
 
 fn causes_of(was: Font, now: Font, text: Str) -> List<Cause> {

@@ -81,6 +81,7 @@ pub fn find(was: Setter, now: Setter, sample: Sample) -> List<Reflow> {
 }
 
 fn compare(was: Galley, now: Galley, paragraph: Int) -> Reflow? {
+  proved require was.setter.is_paired_with(now.setter)
   claim (result is none) == (was.page().breaks(0) == now.page().breaks(0))
 
   old_lines = was.break_lines()
@@ -107,6 +108,8 @@ fn compare(was: Galley, now: Galley, paragraph: Int) -> Reflow? {
 fn Galley.text_of(self, line: Line) -> Text { @texts[line.start..line.end].join(" ") }
 
 fn trace_line(was: Galley, now: Galley, line: Line) -> Shift? {
+  proved require was.setter.is_paired_with(now.setter)
+
   old_end = lines.line_end(was.words, line.start, was.room)
   if old_end == line.end { return none }
 

@@ -47,7 +47,19 @@ pub fn Setter.shape(self, word: Str) -> List<Glyph> {
   shaped
 }
 
-pub fn Setter.shape_line(self, words: [Text]) -> List<Glyph> { @shape(words.join(glyphs.space)) }
+pub fn Setter.shape_line(self, words: [Text]) -> List<Glyph> {
+  claim result == typesetting.shaped_line(@font, @other, words)
+
+  var run = List<Glyph>()
+  for at, word in words {
+    invariant run == typesetting.shaped_line(@font, @other, words[..at])
+
+    if at > 0 { run.push(glyphs.space) }
+    run.append(@shape(word))
+  }
+
+  run
+}
 
 fn Setter.first_glyph(self, text: Str) -> Glyph {
   claim result == typesetting.first_glyph(@font, @other, text)
@@ -76,6 +88,10 @@ pub fn Setter.spacing(self, left: Glyph, right: Glyph) -> Int {
 
 // Returns how much the glyph at `at` adds to a run: its width, and the spacing before it.
 pub fn Setter.advance(self, run: [Glyph], at: Int) -> Int {
+  claim result
+    == typesetting.run_width(@font, @other, run[..at + 1])
+      - typesetting.run_width(@font, @other, run[..at])
+
   @width(run[at]) + if at > 0 { @spacing(run[at - 1], run[at]) } else { 0 }
 }
 

@@ -27,6 +27,7 @@ pub spec fn can_join(font: Font, other: Font, letters: Str) -> Bool {
 // The longest ligature of up to `length` characters that starts the text, or else one character.
 pub spec fn longest_match(font: Font, other: Font, text: Str, length: Int) -> Str {
   decreases length
+  claim result.char_count() <= 1 or has_glyph(font, result)
 
   if length <= 1 { return text.first_chars(1) }
   if can_join(font, other, text.first_chars(length)) { return text.first_chars(length) }
@@ -37,8 +38,14 @@ pub spec fn first_glyph(font: Font, other: Font, text: Str) -> Str {
   longest_match(font, other, text, text.char_count())
 }
 
+// Each ligature in the run is one of the font's.
+pub spec fn is_set_in(font: Font, run: [Glyph]) -> Bool {
+  every glyph in run { glyph.char_count() <= 1 or has_glyph(font, glyph) }
+}
+
 pub spec fn shaped(font: Font, other: Font, text: Str) -> [Glyph] {
   decreases text.size
+  claim is_set_in(font, result)
 
   if not is_word(text) { return [] }
   glyph = first_glyph(font, other, text)
@@ -85,6 +92,8 @@ pub spec fn gap(font: Font, other: Font, words: [Text], at: Int) -> Int {
 }
 
 pub spec fn shaped_line(font: Font, other: Font, words: [Text]) -> [Glyph] {
+  claim is_set_in(font, result)
+
   last = words.last() else return []
   if words.size == 1 { return shaped(font, other, last) }
   shaped_line(font, other, words[..words.size - 1]) + [" "] + shaped(font, other, last)
