@@ -148,22 +148,34 @@ pub fn sample_of(words: Str, room: Int, units_per_em: Int = 1000) -> Sample {
 pub type SampleWord = a | f | i | fa | fi | ffi | fia | affia | ifff | axa
 pub type Column = Int where 1 <= it <= 60
 
-// Measures a whole line of text at once.
-pub fn Sketch.measure(self, text: Str, other: Sketch) -> Int {
-  var total = 0, at = 0, previous: Mark? = none
+// A glyph, by where its text starts in the line. A stand-in has no mark.
+pub data Placed { at: Int, mark: Mark? }
+
+pub fn Sketch.place(self, text: Str, other: Sketch) -> List<Placed> {
+  var run = List<Placed>(), at = 0
   while at < text.size {
     usable =
       @marks().filter(mark => text[at..].starts_with(mark.text) and other.can_write(mark.text))
-    if usable.max_by(mark => mark.text.size) is some(mark) {
+    longest = usable.max_by(mark => mark.text.size)
+    run.push(Placed { at, mark: longest })
+    at += if longest is some(mark) { mark.text.size } else { 1 }
+  }
+
+  run
+}
+
+// Measures a whole line of text at once.
+pub fn Sketch.measure(self, text: Str, other: Sketch) -> Int {
+  var total = 0, previous: Mark? = none
+  for placed in @place(text, other) {
+    if placed.mark is some(mark) {
       total += @widths[mark]
       if previous is some(left) { total += @spacing(left, mark) }
-      previous = mark
-      at += mark.text.size
     } else {
-      total += @stand_in_width(text[at..at + 1], other)
-      previous = none
-      at += 1
+      total += @stand_in_width(text[placed.at..placed.at + 1], other)
     }
+
+    previous = placed.mark
   }
 
   total
