@@ -51,6 +51,9 @@ fn Galley.break_lines(self) -> List<Line> {
 }
 
 fn Galley.excess(self, start: Int, last: Int) -> Int {
+  proved require 0 <= start <= last < @words.size
+  claim result == lines.span(@words, start, last) - @room
+
   @words[start].width + @words[start + 1..last + 1].sum(word => word.gap + word.width) - @room
 }
 
@@ -58,17 +61,92 @@ pub spec fn page_of(font: Font, other: Font, sample: Sample, words: [Text]) -> P
   Page { font, other, words, room: sample.room(font.units_per_em) }
 }
 
+spec fn breaks_alike(was: Font, now: Font, sample: Sample, words: [Text]) -> Bool {
+  page_of(was, now, sample, words).breaks(0) == page_of(now, was, sample, words).breaks(0)
+}
+
 // Every paragraph of the sample breaks at the same words in both fonts.
 pub spec fn sets_alike(was: Font, now: Font, sample: Sample) -> Bool {
-  every paragraph in sample.paragraphs {
-    page_of(was, now, sample, paragraph.words).breaks(0)
-      == page_of(now, was, sample, paragraph.words).breaks(0)
+  every paragraph in sample.paragraphs { breaks_alike(was, now, sample, paragraph.words) }
+}
+
+// The causes are real changes, each with its own share. A change of em changes the room.
+spec fn accounts_for(found: [Cause], was: Page, now: Page, words: [Text]) -> Bool {
+  opaque
+  runs = causes.runs_of(was.font, now.font, words)
+  runs.are_all_named(found) and every cause in found {
+    if cause.changes is [change] and change is :units_per_em(_, _) {
+      changes.happened(change, was.font, now.font)
+        and cause.times == 1
+        and cause.units == was.room - now.room
+    } else {
+      runs.is_fair(cause)
+    }
   }
+}
+
+// The shift says why the line from `start` ends at `end`, and not where the old font would end it.
+spec fn explains(shift: Shift?, was: Page, now: Page, start: Int, end: Int) -> Bool {
+  opaque
+  old_end = was.line_end(start, start + 1)
+  given = shift else return old_end == end
+  last = min(old_end, end)
+  0 <= start <= last < now.words.size
+    and given.word == now.words[last]
+    and given.old_excess == was.line_width(start, last) - was.room
+    and given.new_excess == now.line_width(start, last) - now.room
+    and (given.old_excess > 0) != (given.new_excess > 0)
+    and given.causes.sum(cause => cause.units) == given.new_excess - given.old_excess
+    and accounts_for(given.causes, was, now, now.words[start..last + 1])
+}
+
+spec fn is_explained(line: NewLine, was: Page, now: Page) -> Bool {
+  ends = now.breaks(0)
+  1 <= line.number <= ends.size
+    and explains(
+      line.shift,
+      was,
+      now,
+      if line.number == 1 { 0 } else { ends[line.number - 2] },
+      ends[line.number - 1],
+    )
+}
+
+// Each line that ends at a new break is listed, and each that's listed is explained.
+spec fn traces_paragraph(moved: [NewLine], was: Page, now: Page) -> Bool {
+  opaque
+  (every line in moved { is_explained(line, was, now) }) and every index, end in now.breaks(0) {
+    was.breaks(0).has(end) or any line in moved { line.number == index + 1 }
+  }
+}
+
+spec fn is_reflow_of(reflow: Reflow, was: Font, now: Font, sample: Sample) -> Bool {
+  opaque
+  words = sample.paragraphs.get(reflow.paragraph - 1)?.words else return false
+  traces_paragraph(reflow.now, page_of(was, now, sample, words), page_of(now, was, sample, words))
+}
+
+// The paragraphs that break differently are listed, and each is traced.
+pub spec fn traces_sample(reflows: [Reflow], was: Font, now: Font, sample: Sample) -> Bool {
+  opaque
+  (every reflow in reflows { is_reflow_of(reflow, was, now, sample) })
+    and every index, paragraph in sample.paragraphs {
+      breaks_alike(was, now, sample, paragraph.words)
+        or any reflow in reflows { reflow.paragraph == index + 1 }
+    }
+}
+
+// One paragraph in two fonts, whose columns differ only if their ems do.
+spec fn are_paired(was: Galley, now: Galley) -> Bool {
+  was.setter.is_paired_with(now.setter)
+    and was.texts == now.texts
+    and (was.room == now.room or was.setter.font.units_per_em != now.setter.font.units_per_em)
 }
 
 pub fn find(was: Setter, now: Setter, sample: Sample) -> List<Reflow> {
   proved require was.is_paired_with(now)
   claim result.is_empty() == sets_alike(was.font, now.font, sample)
+  claim traces_sample(result, was.font, now.font, sample)
 
   var reflows = List<Reflow>()
   for index, paragraph in sample.paragraphs {
@@ -81,7 +159,11 @@ pub fn find(was: Setter, now: Setter, sample: Sample) -> List<Reflow> {
 }
 
 fn compare(was: Galley, now: Galley, paragraph: Int) -> Reflow? {
-  proved require was.setter.is_paired_with(now.setter)
+  proved require are_paired(was, now)
+  claim if result is some(reflow) {
+    reflow.paragraph == paragraph and traces_paragraph(reflow.now, was.page(), now.page())
+  }
+
   claim (result is none) == (was.page().breaks(0) == now.page().breaks(0))
 
   old_lines = was.break_lines()
@@ -97,6 +179,12 @@ fn compare(was: Galley, now: Galley, paragraph: Int) -> Reflow? {
   }
 
   for index, line in new_lines {
+    invariant reflow.paragraph == paragraph
+    invariant every listed in reflow.now { is_explained(listed, was.page(), now.page()) }
+    invariant every done in 0..index {
+      old_lines.has(new_lines[done]) or any listed in reflow.now { listed.number == done + 1 }
+    }
+
     if unmoved.has(line) { continue }
     shift = trace_line(was, now, line)
     reflow.now.push(NewLine { number: index + 1, text: now.text_of(line), shift })
@@ -108,12 +196,16 @@ fn compare(was: Galley, now: Galley, paragraph: Int) -> Reflow? {
 fn Galley.text_of(self, line: Line) -> Text { @texts[line.start..line.end].join(" ") }
 
 fn trace_line(was: Galley, now: Galley, line: Line) -> Shift? {
-  proved require was.setter.is_paired_with(now.setter)
+  proved require are_paired(was, now) and lines.is_filled(now.words, line.start, line.end, now.room)
+  claim explains(result, was.page(), now.page(), line.start, line.end)
 
   old_end = lines.line_end(was.words, line.start, was.room)
+  proof typesetting.line_ends_as_defined(was.page(), was.words, line.start, line.start + 1, old_end)
   if old_end == line.end { return none }
 
   last = min(old_end, line.end)
+  proof typesetting.words_add_up(was.page(), was.words, line.start, last)
+  proof typesetting.words_add_up(now.page(), now.words, line.start, last)
   var found = causes.explain(was.setter, now.setter, now.texts[line.start..last + 1])
   if was.room != now.room {
     change = Change.units_per_em(was.setter.font.units_per_em, now.setter.font.units_per_em)

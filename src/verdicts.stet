@@ -90,9 +90,18 @@ pub spec fn is_about(
 ) -> Bool {
   comparison.version == release.version
     and comparison.verdict == verdict_from(release.font, font, samples)
+    and traces_samples(comparison.moved, release.font, font, samples)
 }
 
-// Every release gets a verdict of its own, by the same rules and under its own version.
+// The samples that break differently are listed, in order, and each is traced.
+spec fn traces_samples(moved: [MovedSample], was: Font, now: Font, samples: [Sample]) -> Bool {
+  opaque
+  reflowed = samples.filter(sample => not moves.sets_alike(was, now, sample))
+  moved.size == reflowed.size
+    and every at, listed in moved { moves.traces_sample(listed.reflows, was, now, reflowed[at]) }
+}
+
+// Every release gets a verdict and traces of its own, by the same rules and under its own version.
 pub spec fn judges_each_release(
   review: Review,
   releases: [Release],
@@ -198,11 +207,14 @@ proof fn additions_are_found(was: Font, now: Font, found: [Change]) {
 
 fn moved_samples(was: Font, now: Font, samples: [Sample]) -> List<MovedSample> {
   claim result.is_empty() == keeps_breaks(was, now, samples)
+  claim traces_samples(result, was, now, samples)
 
   old_setter = Setter.new(was, now)
   new_setter = Setter.new(now, was)
   var moved = List<MovedSample>()
-  for sample in samples {
+  for done, sample in samples {
+    invariant traces_samples(moved, was, now, samples[..done])
+
     reflows = moves.find(old_setter, new_setter, sample)
     if not reflows.is_empty() { moved.push(MovedSample { label: sample.label(), reflows }) }
   }
