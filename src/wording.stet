@@ -1,6 +1,7 @@
 // Puts changes into words.
 import ./changes { Change }
 import ./glyphs { Glyph, spell, spell_all }
+import ./grouping { Group }
 import ./verdicts { Comeback }
 
 pub fn describe(change: Change) -> Text {
@@ -18,30 +19,20 @@ pub fn describe_comeback(comeback: Comeback) -> Text {
   "width of {spell(glyph)}, last shipped in {version}: {was} → {now}"
 }
 
-// Gives glyphs that were added or removed together one line, and likewise pairs that changed alike.
-pub fn describe_all(found: [Change]) -> List<Text> {
-  var lines = List<Text>(), listed = Map<Text, List<Glyph>>()
-  var rights = Map<(Glyph, Int, Int), List<Glyph>>()
-  for change in found {
-    match change {
-      :units_per_em(_, _) | :width(_, _, _) => lines.push(describe(change))
-      :removed(glyph) => listed.get_or_insert("removed {kind_of(glyph)}", []).push(glyph)
-      :added(glyph) => listed.get_or_insert("new {kind_of(glyph)}", []).push(glyph)
-      :spacing(left, right, was, now) => rights.get_or_insert((left, was, now), []).push(right)
-    }
-  }
+pub fn describe_all(found: [Change]) -> List<Text> { grouping.gather(found).map(describe_group) }
 
-  for heading, members in listed {
-    lines.push("{heading}{if members.size > 1 { "s" } else { "" }} {spell_all(members)}")
+fn describe_group(group: Group) -> Text {
+  match group {
+    :alone(change) => describe(change)
+    :removed(members) => "removed {describe_glyphs(members)}"
+    :added(members) => "new {describe_glyphs(members)}"
+    :pairs(lefts, rights, was, now) => describe_pairs(lefts, rights, was, now)
   }
+}
 
-  var lefts = Map<(List<Glyph>, Int, Int), List<Glyph>>()
-  for (left, was, now), members in rights {
-    lefts.get_or_insert((members, was, now), []).push(left)
-  }
-
-  for (after, was, now), before in lefts { lines.push(describe_pairs(before, after, was, now)) }
-  lines
+// They're all characters, or all ligatures.
+fn describe_glyphs(members: [Glyph]) -> Text {
+  "{kind_of(members[0])}{if members.size > 1 { "s" } else { "" }} {spell_all(members)}"
 }
 
 fn describe_pairs(lefts: [Glyph], rights: [Glyph], was: Int, now: Int) -> Text {
