@@ -1,0 +1,118 @@
+import ./reading { changes_in, lists_exactly, number_in, section_of }
+import ./sketches { Column, Edit, Sketch, font_of, sample_of }
+import ./verdicts { Release }
+import ./release_notes
+
+test "each paragraph is shown with its own causes" {
+  was = font_of("space 1; a 2; f 2; i 2", "f_f 3")
+  now = font_of("space 1; a 1; f 2; i 2", "f_i 1")
+  review = verdicts.review([Release { version: "1", font: was }], now, [
+    sample_of("aa aa\n\na\n\nfffi a", 8),
+  ])
+  expected = """
+    Rigi 2 is a breaking change: it removes 1 glyph, alters 1 shipped width, adds 1 glyph, and reflows 1 sample.
+
+    Changes since 1
+      width of a: 2 → 1
+      removed ligature f_f
+      new ligature f_i
+
+    Samples, compared with 1
+      "Test", 1000pt in 8pt, paragraph 1
+        was  1 | aa
+        was  2 | aa
+        now  1 | aa aa
+        Line 1 has room for "aa", which was 1 unit over and now fits with 3 to spare:
+            -4  width of a: 2 → 1 (4 times)
+
+      "Test", 1000pt in 8pt, paragraph 3
+        was  1 | fffi
+        was  2 | a
+        now  1 | fffi a
+        Line 1 has room for "a", which was 2 units over and now fits with 1 to spare:
+            -2  removed ligature f_f and new ligature f_i
+            -1  width of a: 2 → 1
+    """
+  expect write("Rigi 2", review).join("\n") == expected
+}
+
+test "the report and the notes, read back, have each change once and no other" (
+  history: List<Edit>,
+  edits: List<Edit>,
+) {
+  was = Sketch {}.edited(history)
+  now = was.edited(edits).font()
+  review = verdicts.review([Release { version: "1", font: was.font() }], now, [sample_of("a", 9)])
+  real = changes.between(was.font(), now)
+  expect lists_exactly(changes_in(section_of(write("2", review), "Changes since 1")), real)
+
+  notes = release_notes.draft("2", review)
+  added = real.filter(change => change is :added(_))
+  spaced = real.filter(change => change is :spacing(_, _, _, _))
+  others = real.filter(change => not added.has(change) and not spaced.has(change))
+  expect lists_exactly(changes_in(section_of(notes, "Added")), added)
+  expect lists_exactly(changes_in(section_of(notes, "Spacing")), spaced)
+  expect lists_exactly(changes_in(section_of(notes, "Breaking")), others)
+}
+
+test "the printed causes of a line add up to its printed move" (edits: List<Edit>, column: Column) {
+  releases = [Release { version: "1", font: Sketch {}.font() }]
+  sample = sample_of("a fi affia i ffi fia fa f", column, 16)
+  review = verdicts.review(releases, Sketch {}.edited(edits).font(), [sample])
+  var owed = 0
+  for line in section_of(write("2", review), "Samples, compared with 1") {
+    match line.words().list() {
+      [
+        "Line",
+        _,
+        "has",
+        "no",
+        "room",
+        "for",
+        _,
+        "which",
+        "fitted",
+        "with",
+        spare,
+        _,
+        "to",
+        "spare",
+        "and",
+        "is",
+        "now",
+        over,
+        "over:",
+      ] => {
+        expect owed == 0
+        owed = number_in(spare) + number_in(over)
+      }
+      [
+        "Line",
+        _,
+        "has",
+        "room",
+        "for",
+        _,
+        "which",
+        "was",
+        over,
+        _,
+        "over",
+        "and",
+        "now",
+        "fits",
+        "with",
+        spare,
+        "to",
+        "spare:",
+      ] => {
+        expect owed == 0
+        owed = -number_in(over) - number_in(spare)
+      }
+      [first, ..] if first.to_int() is some(units) => owed -= units
+      else => {}
+    }
+  }
+
+  expect owed == 0
+}
