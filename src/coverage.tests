@@ -1,4 +1,4 @@
-import ./sketches { font_of, sample_of }
+import ./sketches { Edit, SampleWord, Sketch, font_of, sample_of }
 
 fn gaps_of(was: Font, now: Font, text: Str) -> Gaps {
   gaps(was, now, changes.between(was, now), [sample_of(text, 100)])
@@ -20,4 +20,23 @@ test "a new ligature needs a sample only if existing text could use it" {
 test "stand-ins are the added, removed and unknown characters in the samples" {
   expect gaps_of(font_of("space 1; a 1; b 1"), font_of("space 1; a 1; c 1; d 1"), "cab ?").stand_ins
     == ["?", "b", "c"]
+}
+
+test "the untried changes are those that a plain typesetter never meets" (
+  edits: List<Edit>,
+  words: List<SampleWord>,
+) {
+  was = Sketch {}
+  now = was.edited(edits)
+  text = (words + [SampleWord.fa]).map(word => word.name).join(" ")
+  run = now.place(text, was).map(placed => placed.mark?.text else "?")
+  untried = changes.between(was.font(), now.font()).filter(change => match change {
+    :spacing(left, right, _, _) => not any at in 1..run.size {
+      run[at - 1] == left and run[at] == right
+    }
+    :added(glyph) => was.can_write(glyph) and not run.has(glyph)
+    else => false
+  })
+
+  expect gaps_of(was.font(), now.font(), text).untried == untried
 }

@@ -62,6 +62,8 @@ fn notes(archive_folder: Path, build_folder: Path) {
 }
 
 fn review_build(archive_folder: Path, candidate: Build) -> Review {
+  claim before load_releases(folder, name) { folder == archive_folder and name == candidate.name }
+
   releases = load_releases(archive_folder, candidate.name)
   if releases.is_empty() { fail never_shipped(candidate.name) }
   verdicts.review(releases, candidate.font, candidate.samples)

@@ -71,6 +71,19 @@ test "every kind of measurement comes back from the archive" with scenarios {
   })
 }
 
+// An earlier version of the program saved this file, in this folder. Never write it anew.
+const saved_earlier: [u8] = embed "golden/0001.json"
+
+test "a release that an earlier version saved is still found, and means the same" with scenarios {
+  with_builds(() => {
+    write_file("releases/a%2Eb%2F50%25/0001.json", saved_earlier)
+    kerning = "f i -1\nf f -2\ni i -3\nf_i f 4"
+    write_build("2", widths: "space 1\nf 2\ni 3", kerning: kerning, name: "A.B/50%")
+    write_file("2/ligatures.txt", "f_i 4")
+    expect headline("check 2") == "0 A.B/50% 2 is a fix: no measurement has changed since 1."
+  })
+}
+
 test "the latest release is the one shipped last, whatever its version" with scenarios {
   with_builds(() => {
     for version in reverse 2..=12 {
@@ -111,8 +124,18 @@ test "a build with a mistake or a missing table is refused" with scenarios {
   with_builds(() => {
     write_build("3", kerning: "\na b -1")
     expect run_command("ship 3") == refused("kerning.txt:2: b has no width")
+    write_file("3/font.txt", "version 3")
+    expect run_command("ship 3") == refused(`font.txt: there's no "name" line`)
+    write_build("3")
     remove_file("3/kerning.txt")
     expect run_command("ship 3") == refused(`"3/kerning.txt": no such file or folder`)
+  })
+}
+
+test "a mistyped flag ships nothing" with scenarios {
+  with_builds(() => {
+    expect run_command("ship 1.1 --braking").exit_code == 2
+    expect run_command("list").stdout == "Säntis: 1.0 (addition)\n"
   })
 }
 
