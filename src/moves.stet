@@ -179,7 +179,6 @@ fn compare(was: Galley, now: Galley, paragraph: Int) -> Reflow? {
   }
 
   for index, line in new_lines {
-    invariant reflow.paragraph == paragraph
     invariant every listed in reflow.now { is_explained(listed, was.page(), now.page()) }
     invariant every done in 0..index {
       old_lines.has(new_lines[done]) or any listed in reflow.now { listed.number == done + 1 }

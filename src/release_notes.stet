@@ -79,14 +79,6 @@ pub proof fn the_right_customers_are_warned(
       release.version == version and verdicts.verdict_from(release.font, font, samples) is :breaking
     }
   }
-
-  prove every at, release in skipped {
-    verdicts.is_about(review.earlier[skipped.size - 1 - at], release, font, samples)
-  }
-
-  prove every at, comparison in review.earlier {
-    verdicts.is_about(comparison, skipped[skipped.size - 1 - at], font, samples)
-  }
 }
 
 fn describe_where(found: [Change], is_wanted: fn(Change) -> Bool) -> List<Text> {

@@ -52,8 +52,6 @@ pub fn Setter.shape_line(self, words: [Text]) -> List<Glyph> {
 
   var run = List<Glyph>()
   for at, word in words {
-    invariant run == typesetting.shaped_line(@font, @other, words[..at])
-
     if at > 0 { run.push(glyphs.space) }
     run.append(@shape(word))
   }

@@ -212,9 +212,7 @@ fn moved_samples(was: Font, now: Font, samples: [Sample]) -> List<MovedSample> {
   old_setter = Setter.new(was, now)
   new_setter = Setter.new(now, was)
   var moved = List<MovedSample>()
-  for done, sample in samples {
-    invariant traces_samples(moved, was, now, samples[..done])
-
+  for sample in samples {
     reflows = moves.find(old_setter, new_setter, sample)
     if not reflows.is_empty() { moved.push(MovedSample { label: sample.label(), reflows }) }
   }

@@ -45,8 +45,6 @@ proof fn parts_can_be_written(font: Font, text: Str, at: Int) {
 proof fn one_character_is_a_glyph(font: Font, text: Str) {
   require is_utf8(text), text.char_count() == 1, typesetting.can_write(font, text)
   claim typesetting.has_glyph(font, text)
-
-  utf8_chars_size(text)
 }
 
 // The glyph is in both fonts, or else it's a character that's in neither.
@@ -64,11 +62,7 @@ proof fn matched_alike(was: Font, now: Font, text: Str, length: Int) {
   claim is_unaffected(was, now, typesetting.longest_match(was, was, text, length))
 
   start = text.first_chars(max(length, 1))
-  utf8_chars_cut(text, start.size)
-  if typesetting.can_write(was, text) {
-    parts_can_be_written(was, text, start.size)
-    if length <= 1 { one_character_is_a_glyph(was, start) }
-  }
+  if length <= 1 and typesetting.can_write(was, text) { one_character_is_a_glyph(was, start) }
 
   if length > 1 {
     prove typesetting.can_join(was, was, start) == typesetting.can_join(now, now, start)
@@ -131,21 +125,12 @@ spec fn have_equal_widths(first: Page, second: Page) -> Bool {
     }
 }
 
-proof fn ends_alike(first: Page, second: Page, start: Int, next: Int) {
-  require have_equal_widths(first, second), 0 <= start <= next
-  decreases first.words.size - next
-  claim first.line_end(start, next) == second.line_end(start, next)
-
-  if next < first.words.size { ends_alike(first, second, start, next + 1) }
-}
-
 proof fn breaks_alike(first: Page, second: Page, start: Int) {
   require have_equal_widths(first, second), 0 <= start
   decreases first.words.size - start
   claim first.breaks(start) == second.breaks(start)
 
   if start < first.words.size {
-    ends_alike(first, second, start, start + 1)
     breaks_alike(first, second, first.line_end(start, start + 1))
   }
 }

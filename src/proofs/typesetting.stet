@@ -17,8 +17,6 @@ proof fn joined_runs(font: Font, other: Font, first: [Glyph], second: [Glyph]) {
       + spacing(font, other, first[first.size - 1], second[0])
       + run_width(font, other, second)
 
-  prove (first + second)[..first.size + second.size - 1] == first + second[..second.size - 1]
-
   if second.size > 1 { joined_runs(font, other, first, second[..second.size - 1]) }
 }
 
@@ -32,12 +30,7 @@ proof fn one_more_word(page: Page, start: Int, last: Int) {
       + word_width(page.font, page.other, page.words[last])
 
   before = shaped_line(page.font, page.other, page.words[start..last])
-  previous = shaped(page.font, page.other, page.words[last - 1])
   word = shaped(page.font, page.other, page.words[last])
-  prove page.words[start..last + 1][..last - start] == page.words[start..last]
-  prove shaped_line(page.font, page.other, page.words[start..last + 1]) == before + [" "] + word
-  prove before.size > 0 and before[before.size - 1] == previous[previous.size - 1]
-  joined_runs(page.font, page.other, before, [" "])
   joined_runs(page.font, page.other, before + [" "], word)
 }
 
