@@ -21,8 +21,9 @@
 5. Every moved break is traced to changes that really happened, and they account for the move to
    the last font unit.
 6. A shipped release is never changed or lost, and a breaking one is never saved unless I say so.
-7. The release notes promise that line breaks stay only if that's so for all the text that they speak
-   of, and not just for my samples. They warn of each earlier release that the build breaks.
+7. The release notes promise that line breaks stay only if that's so for all the text that they
+   speak of, and not just for my samples. They warn of each earlier release that the build
+   breaks.
 
 ## Other rules
 - Numbers have OpenType's ranges: widths 0 to 65,535, spacing -32,768 to 32,767, and units per em 16
