@@ -153,6 +153,42 @@ test "a damaged archive is never taken for a shorter one" with scenarios {
   })
 }
 
+fn saved_text(path: Str) -> Text { read_file(path) else panic("it was shipped") }
+
+fn damage(message: Str) -> CommandResult { refused("the archive is damaged: {message}") }
+
+test "another font's release is never taken for this one's" with scenarios {
+  with_builds(() => {
+    wider = letters.replace("z 2", "z 3")
+    write_build("9", widths: wider, name: "Rigi")
+    expect run_command("ship 9 --first").exit_code == 0
+    write_build("3", widths: wider)
+    rigi = saved_text("releases/rigi/0001.json")
+    write_file("releases/säntis/0002.json", rigi)
+    expect run_command("ship 3") == damage("säntis/0002.json: it's Rigi, and not Säntis")
+    remove_file("releases/säntis/0002.json")
+    write_file("releases/säntis/0001.json", rigi)
+    expect run_command("ship 3") == damage("säntis/0001.json: it's Rigi, and not Säntis")
+  })
+}
+
+test "a copy of an old release is never taken for the latest" with scenarios {
+  with_builds(() => {
+    expect run_command("ship 1.1").exit_code == 0
+    write_file("releases/säntis/0003.json", saved_text("releases/säntis/0001.json"))
+    expect run_command("ship 1.0.1") == damage("säntis/0003.json: it repeats version 1.0")
+  })
+}
+
+test "a saved font that has lost a ligature's letter is refused" with scenarios {
+  with_builds(() => {
+    saved = saved_text("releases/säntis/0001.json")
+    write_file("releases/säntis/0001.json", saved.replace(`"i":2`, `"fi":3`))
+    expect run_command("check 1.1")
+      == damage("säntis/0001.json: a ligature joins a character that has no width")
+  })
+}
+
 test "check traces a moved break, exits with 1 and saves nothing" with scenarios {
   with_builds(() => {
     write_build("3", kerning: "f i 2\na space -1")
