@@ -3,6 +3,7 @@
 import io
 import json { Json }
 import unicode
+import ./typesetting
 import ./verdicts { Release, Verdict }
 
 pub data Entry { name: Text, verdict: Verdict, notes: List<Text>, release: Release }
@@ -22,8 +23,22 @@ fn folder_name(font_name: Str) -> Text {
 
 fn file_name(number: Int) -> Text { "{number.zero_pad(4)}.json" }
 
+// The entries are all of this font, each with a version of its own and a width for every character
+// that its ligatures join.
+spec fn is_history_of(font_name: Str, entries: [Entry]) -> Bool {
+  every at, entry in entries {
+    unicode.name_key(entry.name) == unicode.name_key(font_name)
+      and (every earlier in entries[..at] { earlier.release.version != entry.release.version })
+      and every glyph, _ in entry.release.font.widths {
+        typesetting.can_write(entry.release.font, glyph)
+      }
+  }
+}
+
 // Returns a font's releases in the order that they were shipped.
 pub fn load(archive: Path, font_name: Str) -> List<Entry> {
+  claim if succeeds { is_history_of(font_name, result) }
+
   load_folder(archive, folder_name(font_name))
 }
 
@@ -36,6 +51,8 @@ pub fn font_folders(archive: Path) -> List<Text> {
 }
 
 pub fn load_folder(archive: Path, folder: Str) -> List<Entry> {
+  claim if succeeds { result.is_empty() or is_history_of(result[0].name, result) }
+
   listed = io.list_names("{archive}/{folder}") catch io.Error { reason: :missing, .. } { return [] }
   names = listed.filter(name => not is_hidden(name))
   var entries = List<Entry>()
