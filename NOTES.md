@@ -46,5 +46,6 @@
 - A version is a label that can be shipped once. Releases are ordered by when they were shipped, so
   enter a back catalogue from oldest to newest.
 - An unreadable, missing or stray file among a font's releases stops any command that needs them.
-  If someone deletes the newest file by hand, that can't be noticed.
+  So does another font's release, a version that's there twice, or a saved ligature whose character
+  has no width. If someone deletes the newest file by hand, that can't be noticed.
 - If two runs ship the same font at once, the one that's overtaken saves nothing and says so.

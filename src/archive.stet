@@ -39,7 +39,10 @@ spec fn is_history_of(font_name: Str, entries: [Entry]) -> Bool {
 pub fn load(archive: Path, font_name: Str) -> List<Entry> {
   claim if succeeds { is_history_of(font_name, result) }
 
-  load_folder(archive, folder_name(font_name))
+  folder = folder_name(font_name)
+  entries = read_entries(archive, folder)
+  check_history(folder, font_name, entries)
+  entries
 }
 
 // Returns the folders that `load_folder` can be given.
@@ -53,6 +56,33 @@ pub fn font_folders(archive: Path) -> List<Text> {
 pub fn load_folder(archive: Path, folder: Str) -> List<Entry> {
   claim if succeeds { result.is_empty() or is_history_of(result[0].name, result) }
 
+  entries = read_entries(archive, folder)
+  if entries.first() is some(first) { check_history(folder, first.name, entries) }
+  entries
+}
+
+// A file that decodes may still have been copied from elsewhere, or edited.
+fn check_history(folder: Str, font_name: Str, entries: [Entry]) {
+  claim if succeeds { is_history_of(font_name, entries) }
+
+  for at, entry in entries {
+    file = "{folder}/{file_name(at + 1)}"
+    Release { version, font } = entry.release
+    if unicode.name_key(entry.name) != unicode.name_key(font_name) {
+      fail Damage { message: "{file}: it's {entry.name}, and not {font_name}" }
+    }
+
+    if entries[..at].any(earlier => earlier.release.version == version) {
+      fail Damage { message: "{file}: it repeats version {version}" }
+    }
+
+    if not font.widths.all((glyph, _) => font.has_characters(glyph)) {
+      fail Damage { message: "{file}: a ligature joins a character that has no width" }
+    }
+  }
+}
+
+fn read_entries(archive: Path, folder: Str) -> List<Entry> {
   listed = io.list_names("{archive}/{folder}") catch io.Error { reason: :missing, .. } { return [] }
   names = listed.filter(name => not is_hidden(name))
   var entries = List<Entry>()
