@@ -43,6 +43,17 @@ expect_text 'Säntis Text: 1.0 (addition), 1.1 (addition), 2.0 (breaking)'
 mv releases elsewhere
 expect_exit 0 check "$example/2.0" --archive elsewhere
 
+# A font's folder may be a link. If that leads nowhere, the font isn't just left out.
+mv 'elsewhere/säntis text' elsewhere/.kept
+ln -s .kept 'elsewhere/säntis text'
+expect_exit 0 check "$example/2.0" --archive elsewhere
+expect_exit 0 list --archive elsewhere
+expect_text 'Säntis Text: 1.0 (addition), 1.1 (addition), 2.0 (breaking)'
+ln -s .gone elsewhere/rigi
+expect_exit 2 list --archive elsewhere
+expect_text 'the archive is damaged: rigi is a link that leads nowhere'
+rm elsewhere/rigi
+
 if [ -w /dev/full ]; then
   code=0
   "$PROGRAM" --archive elsewhere list > /dev/full 2> out || code=$?
