@@ -45,12 +45,18 @@ pub fn load(archive: Path, font_name: Str) -> List<Entry> {
   entries
 }
 
-// Returns the folders that `load_folder` can be given.
+// Returns the folders that `load_folder` can be given. Like it, this follows links.
 pub fn font_folders(archive: Path) -> List<Text> {
-  entries = io.list(archive) catch io.Error { reason: :missing, .. } { return [] }
-  entries
-    .filter(entry => entry.stat.kind is :folder and not is_hidden(entry.name))
-    .map(entry => entry.name)
+  names = io.list_names(archive) catch io.Error { reason: :missing, .. } { return [] }
+  var folders = List<Text>()
+  for name in names {
+    if is_hidden(name) { continue }
+    stat = io.stat("{archive}/{name}")
+      else fail Damage { message: "{name} is a link that leads nowhere" }
+    if stat.kind is :folder { folders.push(name) }
+  }
+
+  folders
 }
 
 pub fn load_folder(archive: Path, folder: Str) -> List<Entry> {
