@@ -132,6 +132,14 @@ test "a build with a mistake or a missing table is refused" with scenarios {
   })
 }
 
+test "a build with no characters is refused" with scenarios {
+  with_builds(() => {
+    write_build("9", widths: each("", "// widths\n\n"), name: "Rigi")
+    expect run_command("ship 9 --first") == refused("widths.txt: there are no characters")
+    expect run_command("list").stdout == "Säntis: 1.0 (addition)\n"
+  })
+}
+
 test "a mistyped flag ships nothing" with scenarios {
   with_builds(() => {
     expect run_command("ship 1.1 --braking").exit_code == 2
