@@ -11,6 +11,8 @@ pub fn Build.title(self) -> Text { "{@name} {@version}" }
 
 // Every file has to be there, so that a misnamed one isn't taken for an empty table.
 pub fn read(folder: Path) -> Build {
+  claim if succeeds { not result.font.widths.is_empty() }
+
   header = tables.read_header(read_file(folder, :font))
   widths = tables.read_widths(read_file(folder, :widths), read_file(folder, :ligatures))
   kerning = tables.read_kerning(read_file(folder, :kerning), widths)
