@@ -30,7 +30,8 @@
   to 16,384. A fraction is refused, never rounded. Sizes and columns are 0.01 to 1,000,000, with at
   most two decimals.
 - A repeated row, a glyph in two groups of one side, or a pair or ligature with a glyph that has no
-  width is refused. So is a build with no samples. Only the first mistake is reported.
+  width is refused. So is a build with no characters or no samples. Only the first mistake is
+  reported.
 - A ligature can't join a space. Glyphs are known by their characters, so there are no alternates.
 - The pairs of an added or removed glyph belong to that change, and aren't listed as spacing changes.
 - A sample's character that either font lacks is set as a stand-in: as wide in both as in the font

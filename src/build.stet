@@ -15,6 +15,10 @@ pub fn read(folder: Path) -> Build {
 
   header = tables.read_header(read_file(folder, :font))
   widths = tables.read_widths(read_file(folder, :widths), read_file(folder, :ligatures))
+  if widths.is_empty() {
+    fail Mistake { file: :widths, line: none, message: "there are no characters" }
+  }
+
   kerning = tables.read_kerning(read_file(folder, :kerning), widths)
   Build {
     name: header.name,
