@@ -11,6 +11,12 @@ test "each column makes a sample, and a blank line ends a paragraph" {
     == ["a+b+c 10\u{a0}km", "a+b+c 10\u{a0}km", "//+d"]
 }
 
+test "two files that each begin with a byte-order mark can be joined" {
+  samples =
+    read("\u{feff}== Wide | 10pt | 700pt\naa\n" + "\u{feff}== Tight | 10pt | 7pt\na fi aa\n")
+  expect samples.map(sample => sample.label()) == [`"Wide", 10pt in 700pt`, `"Tight", 10pt in 7pt`]
+}
+
 test "a column is converted to font units exactly" {
   expect read("== A | 10pt | 200pt\na")[0].room(1000) == 20_000
   expect read("== A | 72pt | 25.4mm\na")[0].room(2048) == 2048
