@@ -17,6 +17,19 @@ test "two files that each begin with a byte-order mark can be joined" {
   expect samples.map(sample => sample.label()) == [`"Wide", 10pt in 700pt`, `"Tight", 10pt in 7pt`]
 }
 
+// No-break and typographic spaces, zero-width characters, direction marks and a soft hyphen.
+const unseen =
+  " \t\u{a0}\u{ad}\u{2003}\u{2009}\u{200b}\u{200e}\u{202a}\u{202f}\u{2060}\u{3000}\u{feff}"
+
+test "a line that looks like a heading is one" (picks: List<u8>) {
+  marks = unseen.char_list()
+  indent = picks.map(pick => "{marks[Int(pick) % marks.size]}").join("")
+  (above, below) = ("== A | 1pt | 2pt\na\n", "== B | 3pt | 4pt\nb\n")
+  expect read(above + indent + below) == read(above) + read(below)
+  expect read(indent + above) == read(above)
+  expect read("{above}x{indent}{below}").size == 1
+}
+
 test "a column is converted to font units exactly" {
   expect read("== A | 10pt | 200pt\na")[0].room(1000) == 20_000
   expect read("== A | 72pt | 25.4mm\na")[0].room(2048) == 2048
