@@ -38,6 +38,8 @@
   that has it, or else half an em, and never spaced or joined. The report names these.
 - Text isn't normalized, so `ä` and `a` with a combining mark are different. A no-break space is a
   character like any other.
+- In the samples, a run of spaces or tabs is one space. Any line that looks blank ends a paragraph,
+  and invisible characters around a heading are ignored.
 - A line that fits exactly fits. A word that's wider than its column gets a line of its own.
 - Each column of a heading counts as a sample. Samples aren't saved: only the build's are used.
 - Ligatures that change side by side in a word are blamed together.

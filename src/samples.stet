@@ -1,4 +1,5 @@
 // The sample paragraphs, and the columns that they're set in.
+import unicode
 import ./font { UnitsPerEm }
 import ./rows { Mistake }
 
@@ -62,7 +63,7 @@ const heading_form = "a heading such as \"== Title | 10pt | 60mm 85mm\""
 pub fn read(text: Str) -> List<Sample> {
   var sections = List<Section>(), is_in_paragraph = false
   for index, line in rows.lines(text) {
-    if line.trim().strip_prefix("==") is some(heading) {
+    if unicode.trim_where(line, is_unseen).strip_prefix("==") is some(heading) {
       sections.push(read_heading(index + 1, heading))
       is_in_paragraph = false
     } else if line.is_blank() {
@@ -86,6 +87,11 @@ pub fn read(text: Str) -> List<Sample> {
   }
 
   samples
+}
+
+// Joining files or pasting text can leave these around a heading.
+fn is_unseen(character: Char) -> Bool {
+  character.is_space() or unicode.is_default_ignorable(character)
 }
 
 fn read_heading(line: Int, heading: Str) -> Section {
