@@ -44,6 +44,13 @@ test "line breaks are only promised where no existing text can move" {
     == "No width has changed since 1.0 and no sample reflows, but a tight line elsewhere could."
 }
 
+// "aa" is wider in 1.1 than in 1.0, though no sample moved.
+test "the promise about old characters isn't made to those who skipped a respacing" {
+  shipped = [font_of(letters), font_of(letters, kerning: "a a 1")]
+  expect notes_for(shipped, font_of("{letters}; ö 2", kerning: "a a 1"))[2]
+    == "Documents set in 1.1 keep their line breaks if they use only its characters."
+}
+
 // The sample is one word, which can't move, so it vouches for nothing.
 test "a plain typesetter keeps the line breaks that the notes promise" (
   history: List<Edit>,
