@@ -51,28 +51,38 @@ test "the promise about old characters isn't made to those who skipped a respaci
     == "Documents set in 1.1 keep their line breaks if they use only its characters."
 }
 
-// The sample is one word, which can't move, so it vouches for nothing.
+// The sample is one word, which can't move, so it vouches for nothing. A reader takes a promise to
+// be theirs, unless it names the release that it's for or they're warned.
 test "a plain typesetter keeps the line breaks that the notes promise" (
   history: List<Edit>,
   new_mark: Mark,
   step: Edit,
+  skipped_step: Edit,
   more_words: List<SampleWord>,
   column: Column,
 ) {
   now = Sketch {}.edited(history)
   undone: List<Edit> = each([], [:remove(new_mark)], [step], [:remove(new_mark), step])
   was = now.edited(undone)
-  releases = [Release { version: "1", font: was.ungrouped().font() }]
-  promise = draft("Rigi 2", verdicts.review(releases, now.font(), [sample_of("x", 1)]))[2]
-  words = (SampleWord.all + more_words).map(word => "{word.name}")
-  if promise.ends_with("documents set in 1 keep their line breaks.") {
-    expect now.set(words, column, now) == was.set(words, column, was)
-  } else if promise == "Text that uses only the characters of 1 keeps its line breaks." {
+  older = was.edited([skipped_step])
+  releases = [
+    Release { version: "0", font: older.font() },
+    Release { version: "1", font: was.ungrouped().font() },
+  ]
+  notes = draft("Rigi 2", verdicts.review(releases, now.font(), [sample_of("x", 1)]))
+  promise = notes[2]
+  if not promise.contains("keep") { return }
+
+  var words = (SampleWord.all + more_words).map(word => "{word.name}")
+  if promise.contains("only") {
     if not was.has(:space) { return }
-    old_words = words.filter(word => was.can_write(word))
-    expect now.set(old_words, column, now) == was.set(old_words, column, was)
-  } else {
-    expect not promise.contains("keep")
+    words.retain(word => was.can_write(word))
+  }
+
+  expect now.set(words, column, now) == was.set(words, column, was)
+  if not promise.contains("set in 1 ")
+      and not notes.any(line => line.ends_with("updating from 0.")) {
+    expect now.set(words, column, now) == older.set(words, column, older)
   }
 }
 
