@@ -43,7 +43,8 @@ fn describe_outlook(prospect: Outlook, version: Str) -> Text {
       "Documents set in {version} may reflow. Check their line breaks after you update."
     :keeps_all_text =>
       "No measurement has changed, so documents set in {version} keep their line breaks."
-    :keeps_old_text => "Text that uses only the characters of {version} keeps its line breaks."
+    :keeps_old_text =>
+      "Documents set in {version} keep their line breaks if they use only its characters."
     :keeps_samples => "No width has changed since {version} and no sample reflows, but a tight line elsewhere could."
   }
 }

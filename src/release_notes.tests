@@ -39,7 +39,7 @@ test "line breaks are only promised where no existing text can move" {
   expect notes_for([was], was)[2]
     == "No measurement has changed, so documents set in 1.0 keep their line breaks."
   expect notes_for([was], font_of("{letters}; ö 2", kerning: "f ö -1"))[2]
-    == "Text that uses only the characters of 1.0 keeps its line breaks."
+    == "Documents set in 1.0 keep their line breaks if they use only its characters."
   expect notes_for([was], each(font_of(letters, "f_i 3"), font_of(letters, kerning: "f f 1")))[2]
     == "No width has changed since 1.0 and no sample reflows, but a tight line elsewhere could."
 }
