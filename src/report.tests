@@ -36,6 +36,27 @@ test "each paragraph is shown with its own causes" {
   expect write("Rigi 2", review).join("\n") == expected
 }
 
+// "zz" was on line 3, and still is.
+test "a line that starts at a new word is traced to the line above too" {
+  letters = "space 1; a 2; f 2; i 2; z 2"
+  releases = [Release { version: "1", font: font_of(letters) }]
+  now = font_of(letters, kerning: "a a -2; z z 1")
+  review = verdicts.review(releases, now, [sample_of("aa ff i zz", 7)])
+  expected = """
+    "Test", 1000pt in 7pt, paragraph 1
+      was  1 | aa
+      was  2 | ff i
+      now  1 | aa ff
+      now  2 | i
+      Line 1 has room for "ff", which was 2 units over and now fits with 0 to spare:
+          -2  spacing of a before a: 0 → -2
+      Line 2 moves because line 1 did.
+      Line 2 has no room for "zz", which would have fitted with 0 units to spare and is now 1 over:
+          +1  spacing of z before z: 0 → 1
+    """
+  expect section_of(write("2", review), "Samples, compared with 1").join("\n") == expected
+}
+
 test "the report and the notes, read back, have each change once and no other" (
   history: List<Edit>,
   edits: List<Edit>,
