@@ -137,3 +137,26 @@ test "the printed causes of a line add up to its printed move" (edits: List<Edit
 
   expect owed == 0
 }
+
+test "a line is told in the past tense only if the old font really started it there" (
+  edits: List<Edit>,
+  column: Column,
+) {
+  was = Sketch {}
+  now = was.edited(edits)
+  text = "a fi affia i ffi fia fa f"
+  words = text.words().map(word => "{word}")
+  releases = [Release { version: "1", font: was.font() }]
+  review = verdicts.review(releases, now.font(), [sample_of(text, column, 16)])
+  printed = section_of(write("2", review), "Samples, compared with 1").map(line => line.trim())
+  old_starts = was.set(words, column, now).map(line => line.0)
+  for index, (start, _) in now.set(words, column, was) {
+    is_new_start = not old_starts.has(start)
+    expect printed.has("Line {index + 1} moves because line {index} did.") == is_new_start
+    for line in printed {
+      if line.starts_with("Line {index + 1} has ") {
+        expect line.contains("which would have") == is_new_start
+      }
+    }
+  }
+}
