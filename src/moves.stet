@@ -12,9 +12,9 @@ pub data Reflow { paragraph: Int, was: List<OldLine>, now: List<NewLine> }
 
 pub data OldLine { number: Int, text: Text }
 
-// A line with no `shift` ends just where the old font would end it, if it started at the same word.
-// It moved because the line above did.
-pub data NewLine { number: Int, text: Text, shift: Shift? }
+// A line has a new start if no old line began at that word, so it moved because the line above did.
+// With no `shift`, it ends just where the old font would end it, if it started at the same word.
+pub data NewLine { number: Int, text: Text, has_new_start: Bool, shift: Shift? }
 
 // Why a line ends somewhere else: `word` is the first that fits on it in only one of the fonts.
 // An excess is how far that word's end is past the column's edge, so it fits if that's 0 or less.
@@ -102,14 +102,10 @@ spec fn explains(shift: Shift?, was: Page, now: Page, start: Int, end: Int) -> B
 
 spec fn is_explained(line: NewLine, was: Page, now: Page) -> Bool {
   ends = now.breaks(0)
-  1 <= line.number <= ends.size
-    and explains(
-      line.shift,
-      was,
-      now,
-      if line.number == 1 { 0 } else { ends[line.number - 2] },
-      ends[line.number - 1],
-    )
+  if not 1 <= line.number <= ends.size { return false }
+  start = if line.number == 1 { 0 } else { ends[line.number - 2] }
+  line.has_new_start == (start > 0 and not was.breaks(0).has(start))
+    and explains(line.shift, was, now, start, ends[line.number - 1])
 }
 
 // Each line that ends at a new break is listed, and each that's listed is explained.
@@ -172,6 +168,7 @@ fn compare(was: Galley, now: Galley, paragraph: Int) -> Reflow? {
   if old_lines == new_lines { return none }
 
   unmoved = Set.of(old_lines).intersection(Set.of(new_lines))
+  old_ends = Set.of(old_lines.map(line => line.end))
   var reflow = Reflow { paragraph, was: [], now: [] }
   for index, line in old_lines {
     if unmoved.has(line) { continue }
@@ -185,8 +182,12 @@ fn compare(was: Galley, now: Galley, paragraph: Int) -> Reflow? {
     }
 
     if unmoved.has(line) { continue }
-    shift = trace_line(was, now, line)
-    reflow.now.push(NewLine { number: index + 1, text: now.text_of(line), shift })
+    reflow.now.push(NewLine {
+      number: index + 1,
+      text: now.text_of(line),
+      has_new_start: line.start > 0 and not old_ends.has(line.start),
+      shift: trace_line(was, now, line),
+    })
   }
 
   reflow

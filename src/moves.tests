@@ -12,8 +12,10 @@ test "one unit pushes a word down, and the next line follows" {
   [reflow] = reflows_of(was, now, sample_of("c c\n\ncc a b c cc", 5)) else panic("one reflow")
   expect reflow.paragraph == 2
   expect reflow.was == [OldLine { number: 2, text: "a b" }, OldLine { number: 3, text: "c" }]
-  expect reflow.now
-    == [NewLine { number: 2, text: "a", shift }, NewLine { number: 3, text: "b c", shift: none }]
+  expect reflow.now == [
+    NewLine { number: 2, text: "a", has_new_start: false, shift },
+    NewLine { number: 3, text: "b c", has_new_start: true, shift: none },
+  ]
 }
 
 test "a word is pulled up, against a change that pushes it down" {
@@ -69,7 +71,7 @@ test "the moved lines match a plain typesetter's, and real changes account for e
     old_text = was.set(words[start..], column, now)[0].1
     expect (line.shift is none) == (old_text == text)
     shift = line.shift else {
-      expect at > 0 and reflow.now[at - 1].number == line.number - 1
+      expect line.has_new_start and at > 0 and reflow.now[at - 1].number == line.number - 1
       continue
     }
 

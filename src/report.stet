@@ -84,24 +84,28 @@ fn describe_reflow(reflow: Reflow) -> List<Text> {
   }
 
   for line in reflow.now {
-    shift = line.shift else {
+    if line.has_new_start {
       lines.push("Line {line.number} moves because line {line.number - 1} did.")
-      continue
     }
 
-    lines.push("Line {line.number} {describe_shift(shift)}")
+    shift = line.shift else continue
+    lines.push("Line {line.number} {describe_shift(shift, line.has_new_start)}")
     for cause in shift.causes { lines.push(describe_cause(cause, shift)) }
   }
 
   lines
 }
 
-fn describe_shift(shift: Shift) -> Text {
+// The old font never set a line from a new start, so there the shift is from what it would have
+// done.
+fn describe_shift(shift: Shift, has_new_start: Bool) -> Text {
   (was, now) = (shift.old_excess.abs().with_noun("unit"), shift.new_excess.abs().with_commas())
   if shift.new_excess > 0 {
-    "has no room for \"{shift.word}\", which fitted with {was} to spare and is now {now} over:"
+    fitted = if has_new_start { "would have fitted" } else { "fitted" }
+    "has no room for \"{shift.word}\", which {fitted} with {was} to spare and is now {now} over:"
   } else {
-    "has room for \"{shift.word}\", which was {was} over and now fits with {now} to spare:"
+    stood = if has_new_start { "would have been" } else { "was" }
+    "has room for \"{shift.word}\", which {stood} {was} over and now fits with {now} to spare:"
   }
 }
 

@@ -82,7 +82,7 @@ test "the printed causes of a line add up to its printed move" (edits: List<Edit
   review = verdicts.review(releases, Sketch {}.edited(edits).font(), [sample])
   var owed = 0
   for line in section_of(write("2", review), "Samples, compared with 1") {
-    match line.words().list() {
+    match line.replace("would have been", "was").replace("would have ", "").words().list() {
       [
         "Line",
         _,
