@@ -263,6 +263,21 @@ test "check says what the samples leave untried" with scenarios {
   })
 }
 
+test "check names the stand-ins of an earlier release" with scenarios {
+  with_builds(() => {
+    expect run_command("ship 1.1").exit_code == 0
+    write_file("1.1/samples.txt", "== Test | 1pt | 1pt\nab")
+    expected = """
+      From 1.0 it's an addition: it adds 1 glyph, and reflows no sample.
+
+      Set as stand-ins, since 1.0 or this build lacks them
+        b
+
+      """
+    expect run_command("check 1.1").stdout.ends_with(expected)
+  })
+}
+
 test "check sets the samples in every saved release" with scenarios {
   with_builds(() => {
     expect run_command("ship 1.0.1").exit_code == 0
