@@ -1,5 +1,5 @@
 import ./reading { changes_in, lists_exactly, number_in, section_of }
-import ./sketches { Column, Edit, Sketch, font_of, sample_of }
+import ./sketches { Column, Edit, SampleWord, Sketch, font_of, sample_of }
 import ./verdicts { Release }
 import ./release_notes
 
@@ -158,5 +158,24 @@ test "a line is told in the past tense only if the old font really started it th
         expect line.contains("which would have") == is_new_start
       }
     }
+  }
+}
+
+test "each release's stand-ins are the sample's characters that it or the build lacks" (
+  histories: [List<Edit>; 3],
+  edits: List<Edit>,
+  words: List<SampleWord>,
+) {
+  now = Sketch {}.edited(edits)
+  shipped = histories.map(history => Sketch {}.edited(history))
+  var releases = List<Release>()
+  for at, was in shipped { releases.push(Release { version: "{at}", font: was.font() }) }
+  text = (words + [SampleWord.fi]).map(word => word.name).join(" ")
+  lines = write("3", verdicts.review(releases, now.font(), [sample_of(text, 20, 16)]))
+  for at, was in shipped {
+    lacking =
+      glyphs.characters(text).filter(each => not (was.can_write(each) and now.can_write(each)))
+    named = section_of(lines, "Set as stand-ins, since {at} or this build lacks them")
+    expect named.join("") == glyphs.spell_all(Set.of(lacking).keys().sorted())
   }
 }
