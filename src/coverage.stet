@@ -5,12 +5,8 @@ import ./glyphs { Glyph }
 import ./samples { Sample }
 import ./setter { Setter }
 
-pub data Gaps {
-  untried: List<Change>,   // These could move a break in existing text, but occur in no sample.
-  stand_ins: List<Glyph>,  // These occur in a sample, but one of the fonts lacks them.
-}
-
-pub fn gaps(was: Font, now: Font, found: [Change], samples: [Sample]) -> Gaps {
+// Returns the changes that could move a break in existing text, but occur in no sample.
+pub fn untried(was: Font, now: Font, found: [Change], samples: [Sample]) -> List<Change> {
   setter = Setter.new(now, was)
   var used = Set<Glyph>(), pairs = Set<(Glyph, Glyph)>()
   for sample in samples {
@@ -21,11 +17,20 @@ pub fn gaps(was: Font, now: Font, found: [Change], samples: [Sample]) -> Gaps {
     }
   }
 
-  untried = found.filter(change => match change {
+  found.filter(change => match change {
     :spacing(left, right, _, _) => not pairs.has((left, right))
     :added(glyph) => was.has_characters(glyph) and not used.has(glyph)
     :units_per_em(_, _) | :removed(_) | :width(_, _, _) => false
   })
+}
 
-  Gaps { untried, stand_ins: used.keys().filter(glyph => setter.is_stand_in(glyph)).sorted() }
+// Returns the characters that occur in a sample, but that one of the fonts lacks.
+pub fn stand_ins(was: Font, now: Font, samples: [Sample]) -> List<Glyph> {
+  var used = Set<Char>()
+  for sample in samples {
+    for paragraph in sample.paragraphs { used.extend(paragraph.words.join(" ").char_list()) }
+  }
+
+  setter = Setter.new(now, was)
+  used.map(character => "{character}").filter(glyph => setter.is_stand_in(glyph)).sorted()
 }

@@ -1,7 +1,6 @@
 // The report that `check` prints for the designer.
 import ./causes { Cause }
 import ./changes { Counts }
-import ./coverage { Gaps }
 import ./glyphs
 import ./moves { Reflow, Shift }
 import ./verdicts { Comparison, Review }
@@ -14,25 +13,22 @@ pub fn write(title: Str, review: Review) -> List<Text> {
   lines += section("Changes since {version}", wording.describe_all(review.changes))
   lines += section("Back at another width", review.comebacks.map(wording.describe_comeback))
   lines += section("Samples, compared with {version}", traces(review.latest))
-  lines += describe_gaps(review.gaps, version)
+  untried = wording.describe_all(review.untried)
+  lines += section("In no sample, and could still move a customer's line breaks", untried)
+  lines += describe_stand_ins(review.latest)
   var newer = review.latest
   for comparison in review.earlier {
-    lines += describe_earlier(comparison, newer)
+    lines += describe_earlier(comparison, newer) + describe_stand_ins(comparison)
     newer = comparison
   }
 
   lines
 }
 
-fn describe_gaps(gaps: Gaps, version: Str) -> List<Text> {
-  untried = wording.describe_all(gaps.untried)
-  var lines = section("In no sample, and could still move a customer's line breaks", untried)
-  if not gaps.stand_ins.is_empty() {
-    heading = "Set as stand-ins, since {version} or this build lacks them"
-    lines += section(heading, [glyphs.spell_all(gaps.stand_ins)])
-  }
-
-  lines
+fn describe_stand_ins(comparison: Comparison) -> List<Text> {
+  if comparison.stand_ins.is_empty() { return [] }
+  heading = "Set as stand-ins, since {comparison.version} or this build lacks them"
+  section(heading, [glyphs.spell_all(comparison.stand_ins)])
 }
 
 fn describe_earlier(comparison: Comparison, newer: Comparison) -> List<Text> {

@@ -1,7 +1,7 @@
 // Decides what kind of release a build would be.
 import json { Json }
 import ./changes { Change, Counts }
-import ./coverage { Gaps }
+import ./coverage
 import ./font { Font }
 import ./glyphs { Glyph }
 import ./moves { Reflow }
@@ -22,7 +22,13 @@ pub Release is Json
 pub data MovedSample { label: Text, reflows: List<Reflow> }
 
 // What the build means for a customer who has one release.
-pub data Comparison { version: Text, verdict: Verdict, counts: Counts, moved: List<MovedSample> }
+pub data Comparison {
+  version: Text,
+  verdict: Verdict,
+  counts: Counts,
+  moved: List<MovedSample>,
+  stand_ins: List<Glyph>,
+}
 
 // A glyph that the latest release lacks, and that's back with another width than it last had.
 pub data Comeback { glyph: Glyph, version: Text, was: Int, now: Int }
@@ -32,7 +38,7 @@ pub data Review {
   verdict: Verdict,
   changes: List<Change>,
   comebacks: List<Comeback>,
-  gaps: Gaps,
+  untried: List<Change>,
   latest: Comparison,
   earlier: List<Comparison>,  // The newest comes first.
 }
@@ -144,7 +150,7 @@ pub fn review(releases: [Release], font: Font, samples: [Sample]) -> Review {
   Review {
     verdict: if comebacks.is_empty() { latest.verdict } else { :breaking },
     comebacks,
-    gaps: coverage.gaps(releases[last].font, font, since_latest, samples),
+    untried: coverage.untried(releases[last].font, font, since_latest, samples),
     changes: since_latest,
     latest,
     earlier: compare_each(releases[..last], font, samples),
@@ -180,6 +186,7 @@ fn compare(release: Release, font: Font, found: [Change], samples: [Sample]) -> 
     verdict: classify(found, not moved.is_empty()),
     counts: changes.count(found),
     moved,
+    stand_ins: coverage.stand_ins(release.font, font, samples),
   }
 }
 
