@@ -39,6 +39,13 @@ test "a smaller em makes the same numbers wider" {
     == [Cause { changes: [:units_per_em(1000, 500)], times: 1, units: 500 }]
 }
 
+test "a stand-in moves no break when a font is redrawn on a larger em" {
+  was = font_of("space 100; a 200")
+  now = font_of("space 200; a 400; ß 1000", units_per_em: 2000)
+  sample = each(sample_of("a a?", 800), sample_of("a aß", 1000))
+  expect reflows_of(was, now, sample).is_empty()
+}
+
 test "a new character doesn't hide a move beside it" {
   was = font_of("space 1; a 2")
   now = font_of("space 1; a 2; ß 2", kerning: "a a 1")
