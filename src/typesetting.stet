@@ -63,6 +63,15 @@ pub spec fn width(font: Font, other: Font, glyph: [u8]) -> Int {
   min(font.units_per_em, other.units_per_em) / 2
 }
 
+// On the page, a stand-in is as wide in one font as in the other, to within a unit of the smaller
+// em.
+pub proof fn stand_ins_match(font: Font, other: Font, glyph: [u8]) {
+  require is_stand_in(font, other, glyph)
+  claim (
+    width(font, other, glyph) * other.units_per_em - width(other, font, glyph) * font.units_per_em
+  ).abs() < max(font.units_per_em, other.units_per_em)
+}
+
 pub spec fn spacing(font: Font, other: Font, left: [u8], right: [u8]) -> Int {
   opaque
   if not (is_text(left) and is_text(right)) { return 0 }
