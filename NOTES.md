@@ -35,7 +35,9 @@
 - A ligature can't join a space. Glyphs are known by their characters, so there are no alternates.
 - The pairs of an added or removed glyph belong to that change, and aren't listed as spacing changes.
 - A sample's character that either font lacks is set as a stand-in: as wide in both as in the font
-  that has it, or else half an em, and never spaced or joined. The report names these.
+  that has it, or else half an em, and never spaced or joined. The report names these, for each
+  release. If the em has changed, the width is scaled and rounded down, and the em is blamed for the
+  difference.
 - Text isn't normalized, so `ä` and `a` with a combining mark are different. A no-break space is a
   character like any other.
 - In the samples, a run of spaces or tabs is one space. Any line that looks blank ends a paragraph,

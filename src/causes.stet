@@ -98,29 +98,53 @@ fn Tally.add(edit self, changes: List<Change>, units: Int) {
   cause.units += units
 }
 
-pub fn explain(was: Setter, now: Setter, words: [Text]) -> List<Cause> {
+// How many more units the stand-ins in a run take now. That's due to a change of em alone.
+pub spec fn rescaling(was: Font, now: Font, run: [Glyph]) -> Int {
+  claim result == 0 or was.units_per_em != now.units_per_em
+
+  last = run.last() else return 0
+  rescaling(was, now, run[..run.size - 1])
+    + if typesetting.is_stand_in(now, was, last) {
+      typesetting.width(now, was, last) - typesetting.width(was, now, last)
+    } else {
+      0
+    }
+}
+
+// The causes, and the units that are left for a change of em to answer for.
+pub data Explanation { causes: List<Cause>, rescaled: Int }
+
+pub fn explain(was: Setter, now: Setter, words: [Text]) -> Explanation {
   proved require was.is_paired_with(now)
   spec runs = runs_of(was.font, now.font, words)
 
-  // The causes add up to exactly how much wider these words are now, when set on one line.
-  claim result.sum(cause => cause.units)
+  // It all adds up to exactly how much wider these words are now, when set on one line.
+  claim result.causes.sum(cause => cause.units) + result.rescaled
     == run_width(now.font, was.font, runs.new_run) - run_width(was.font, now.font, runs.old_run)
-  claim every cause in result { runs.is_fair(cause) }
-  claim runs.are_all_named(result)
+  claim every cause in result.causes { runs.is_fair(cause) }
+  claim runs.are_all_named(result.causes)
+  claim result.rescaled == rescaling(was.font, now.font, runs.new_run)
 
   new_run = now.shape_line(words)
-  var tally = Tally {}, unexplained = List<Int>()
+  var tally = Tally {}, rescaled = 0, unexplained = List<Int>()
   for at in 0..new_run.size {
     invariant unexplained.size == at and tally.has_measurements(was.font, now.font, new_run, at)
-    invariant tally.total() + unexplained.sum() == run_width(now.font, was.font, new_run[..at])
+    invariant rescaled == rescaling(was.font, now.font, new_run[..at])
+    invariant tally.total() + rescaled + unexplained.sum()
+      == run_width(now.font, was.font, new_run[..at])
 
-    unexplained.push(now.advance(new_run, at) - tally.add_measurements(was, now, new_run, at))
+    glyph = new_run[at]
+    growth = if now.is_stand_in(glyph) { now.width(glyph) - was.width(glyph) } else { 0 }
+    rescaled += growth
+    unexplained.push(
+      now.advance(new_run, at) - growth - tally.add_measurements(was, now, new_run, at)
+    )
   }
 
   spec measured = tally
   tally.add_ligatures(was, was.shape_line(words), now, new_run, unexplained)
   proof shares_are_fair(runs, measured, tally)
-  tally.listed()
+  Explanation { causes: tally.listed(), rescaled }
 }
 
 // Ligatures that made one stretch longer and another shorter may come to nothing.
@@ -144,7 +168,7 @@ fn Tally.add_measurements(edit self, was: Setter, now: Setter, run: [Glyph], at:
   claim @total() == (old self).total() + result
 
   glyph = run[at]
-  if is_only_in(now, was, glyph) { return 0 }
+  if now.is_stand_in(glyph) or is_only_in(now, was, glyph) { return 0 }
   (old_width, new_width) = (was.width(glyph), now.width(glyph))
   @add([:width(glyph, old_width, new_width)], new_width - old_width)
   if at == 0 or is_only_in(now, was, run[at - 1]) { return new_width - old_width }

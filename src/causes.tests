@@ -1,7 +1,7 @@
 import ./sketches { Edit, Mark, Placed, SampleWord, Sketch, font_of }
 
 fn causes_of(was: Font, now: Font, text: Str) -> List<Cause> {
-  explain(Setter.new(was, now), Setter.new(now, was), text.words().map(word => "{word}"))
+  explain(Setter.new(was, now), Setter.new(now, was), text.words().map(word => "{word}")).causes
 }
 
 const letters = "space 250; a 500; f 300; i 200; l 210"

@@ -70,7 +70,8 @@ pub spec fn sets_alike(was: Font, now: Font, sample: Sample) -> Bool {
   every paragraph in sample.paragraphs { breaks_alike(was, now, sample, paragraph.words) }
 }
 
-// The causes are real changes, each with its own share. A change of em changes the room.
+// The causes are real changes, each with its own share. A change of em changes the room, and
+// the stand-ins' units.
 spec fn accounts_for(found: [Cause], was: Page, now: Page, words: [Text]) -> Bool {
   opaque
   runs = causes.runs_of(was.font, now.font, words)
@@ -78,7 +79,7 @@ spec fn accounts_for(found: [Cause], was: Page, now: Page, words: [Text]) -> Boo
     if cause.changes is [change] and change is :units_per_em(_, _) {
       changes.happened(change, was.font, now.font)
         and cause.times == 1
-        and cause.units == was.room - now.room
+        and cause.units == was.room - now.room + causes.rescaling(was.font, now.font, runs.new_run)
     } else {
       runs.is_fair(cause)
     }
@@ -206,10 +207,12 @@ fn trace_line(was: Galley, now: Galley, line: Line) -> Shift? {
   last = min(old_end, line.end)
   proof typesetting.words_add_up(was.page(), was.words, line.start, last)
   proof typesetting.words_add_up(now.page(), now.words, line.start, last)
-  var found = causes.explain(was.setter, now.setter, now.texts[line.start..last + 1])
-  if was.room != now.room {
+  explanation = causes.explain(was.setter, now.setter, now.texts[line.start..last + 1])
+  var found = take explanation.causes
+  em_units = was.room - now.room + explanation.rescaled
+  if em_units != 0 {
     change = Change.units_per_em(was.setter.font.units_per_em, now.setter.font.units_per_em)
-    found.push(Cause { changes: [change], times: 1, units: was.room - now.room })
+    found.push(Cause { changes: [change], times: 1, units: em_units })
   }
 
   found.sort_by(cause => if line.end < old_end { -cause.units } else { cause.units })

@@ -70,12 +70,13 @@ fn Setter.first_glyph(self, text: Str) -> Glyph {
   text.first_chars(1)
 }
 
-// A character that neither font has gets half an em.
+// A stand-in takes the same share of the em as in the other font, or half if neither has it.
 pub fn Setter.width(self, glyph: Glyph) -> Int {
   claim result == typesetting.width(@font, @other, glyph)
 
   if @font.widths.get(glyph) is some(width) { return width }
-  @other.widths.get(glyph) else (min(@font.units_per_em, @other.units_per_em) / 2)
+  borrowed = @other.widths.get(glyph) else return @font.units_per_em / 2
+  borrowed * @font.units_per_em / @other.units_per_em
 }
 
 pub fn Setter.spacing(self, left: Glyph, right: Glyph) -> Int {

@@ -188,10 +188,12 @@ pub fn Sketch.can_write(self, text: Str) -> Bool {
 fn Sketch.stand_in_width(self, letter: Str, other: Sketch) -> Int {
   for mark in Mark.all {
     if mark.text == letter and @has(mark) { return @widths[mark] }
-    if mark.text == letter and other.has(mark) { return other.widths[mark] }
+    if mark.text == letter and other.has(mark) {
+      return other.widths[mark] * @units_per_em / other.units_per_em
+    }
   }
 
-  min(@units_per_em, other.units_per_em) / 2
+  @units_per_em / 2
 }
 
 // Sets words in 16pt type, and returns each line's text by the position of its first word.

@@ -59,8 +59,11 @@ pub spec fn is_stand_in(font: Font, other: Font, glyph: [u8]) -> Bool {
 pub spec fn width(font: Font, other: Font, glyph: [u8]) -> Int {
   opaque
   if has_glyph(font, glyph) { return font.widths[glyph] }
-  if has_glyph(other, glyph) { return other.widths[glyph] }
-  min(font.units_per_em, other.units_per_em) / 2
+  if has_glyph(other, glyph) {
+    return other.widths[glyph] * font.units_per_em / other.units_per_em
+  }
+
+  font.units_per_em / 2
 }
 
 // On the page, a stand-in is as wide in one font as in the other, to within a unit of the smaller
