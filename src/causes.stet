@@ -128,6 +128,7 @@ pub fn explain(was: Setter, now: Setter, words: [Text]) -> Explanation {
   new_run = now.shape_line(words)
   var tally = Tally {}, rescaled = 0, unexplained = List<Int>()
   for at in 0..new_run.size {
+    // So far the tally has only widths and pairs. What's unexplained will go to the ligatures.
     invariant unexplained.size == at and tally.has_measurements(was.font, now.font, new_run, at)
     invariant rescaled == rescaling(was.font, now.font, new_run[..at])
     invariant tally.total() + rescaled + unexplained.sum()

@@ -80,10 +80,9 @@ test "a plain typesetter keeps the line breaks that the notes promise" (
   }
 
   expect now.set(words, column, now) == was.set(words, column, was)
-  if not promise.contains("set in 1 ")
-      and not notes.any(line => line.ends_with("updating from 0.")) {
-    expect now.set(words, column, now) == older.set(words, column, older)
-  }
+  expect promise.contains("set in 1 ")
+    or notes.any(line => line.ends_with("updating from 0."))
+    or now.set(words, column, now) == older.set(words, column, older)
 }
 
 test "a fix still warns those who skipped a breaking release" {
