@@ -1,15 +1,28 @@
 # Notes
 
 ## Open questions
+- **Should a release's samples be saved with it?** They aren't: only the build's are used. So if 2.0
+  was breaking because a sample moved, and 2.1 drops that sample, 2.1 is a fix from 1.0 and its notes
+  don't warn 1.0's customers. Dropping the sample from 2.0 would have made that a fix too. Saved
+  samples would prevent both, but then a sample could never be retired.
+- **Should the archive notice that it's been edited by hand?** If someone deletes the newest file, or
+  changes a number in one, later builds are judged by what's left, and a breaking one can pass as a
+  fix. Noticing both takes a checksum and a record that's kept elsewhere. Until then, keep the
+  archive under version control.
 - **Is a spacing change that moves no sample a fix?** The spec names only removals and widths as
   always breaking, so it is. It could still move a customer's text, so the report lists the changes
   that no sample tries, and the release notes make no promise about them. A new ligature of old
-  characters is an addition on the same terms.
+  characters is an addition on the same terms. A pair counts as tried if it's anywhere in a sample,
+  even where no break could move: in a short line, or in Chinese text with no spaces.
 - **Is a ligature a character?** Here it counts as one: removing it, or changing its width, is
   always breaking. So is changing the units per em, which rescales every width.
 - **Which release decides the verdict?** The one shipped last. Otherwise every build after one
   breaking release would be breaking for good. Each earlier release gets its own verdict in the
   report. But a character that was removed, and comes back at another width, is breaking.
+- **What if a character comes back after the em has changed?** Its width is compared in units, as
+  the spec says. So after the em is doubled, it's an addition at its old number, which is half as
+  wide on the page, and breaking at twice that. The alternative is to call both breaking.
+- **Can a font be renamed?** No. Under a new name it's a new font, with no releases.
 - **What is a build that changes no measurement?** A fix, since the spec has only three classes.
 
 ## Rules that must always hold
@@ -39,11 +52,11 @@
   release. If the em has changed, the width is scaled and rounded down, and the em is blamed for the
   difference.
 - Text isn't normalized, so `ä` and `a` with a combining mark are different. A no-break space is a
-  character like any other.
+  character like any other, and so are a thin space and Unicode's line and paragraph separators.
 - In the samples, a run of spaces or tabs is one space. Any line that looks blank ends a paragraph,
   and invisible characters around a heading are ignored.
 - A line that fits exactly fits. A word that's wider than its column gets a line of its own.
-- Each column of a heading counts as a sample. Samples aren't saved: only the build's are used.
+- Each column of a heading counts as a sample.
 - Ligatures that change side by side in a word are blamed together.
 - A font is known by its name, ignoring case and how accents were typed. A name with no releases is
   refused except by `ship --first`, so that a typing mistake can't pass as a new font. A first
@@ -52,5 +65,6 @@
   enter a back catalogue from oldest to newest.
 - An unreadable, missing or stray file among a font's releases stops any command that needs them.
   So does another font's release, a version that's there twice, or a saved ligature whose character
-  has no width. If someone deletes the newest file by hand, that can't be noticed.
+  has no width.
+- A link that leads out of a build's folder, or out of the archive, is refused.
 - If two runs ship the same font at once, the one that's overtaken saves nothing and says so.
