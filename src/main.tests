@@ -308,6 +308,84 @@ test "the notes that were drafted are printed by ship, and kept" with scenarios 
   })
 }
 
+const plain = "== Plain | 10pt | 30pt\noo oo oo\n"
+const tight = "== Tight | 10pt | 23pt\nTa Ta Ta\n"
+
+// At 10pt, "Ta Ta" fits in 23pt if T before a is spaced by -100, and not if it's spaced by -20.
+fn write_alp(version: Str, spacing: Int, samples: Str) {
+  write_build(version, "space 250\nT 600\na 500\no 500\n", "T a {spacing}\n")
+  write_file("{version}/font.txt", "name Alp\nversion {version}\nunits-per-em 1000\n")
+  write_file("{version}/samples.txt", samples)
+}
+
+const tight_trace = """
+      was  1 | Ta Ta
+      now  1 | Ta
+      now  2 | Ta
+      Line 1 has no room for "Ta", which fitted with 50 units to spare and is now 110 over:
+        +160  spacing of T before a: -100 → -20 (2 times)
+      Line 2 moves because line 1 did.
+      Line 2 has no room for "Ta", which would have fitted with 50 units to spare and is now 110 over:
+        +160  spacing of T before a: -100 → -20 (2 times)
+  """
+
+test "dropping a sample doesn't hide a reflow from an earlier release" with scenarios {
+  scenarios.run(main, autostart: false, () => {
+    write_alp("1.0", -100, plain)
+    write_alp("2.0", -20, plain + tight)
+    write_alp("2.1", -20, plain)
+    expect run_command("ship 1.0 --first") == CommandResult {
+      stdout: "Alp 1.0: the first release\n\nIt has 4 characters and 0 ligatures.\n",
+    }
+
+    breaking = """
+      Alp 2.0: a breaking change
+
+      Documents set in 1.0 may reflow. Check their line breaks after you update.
+
+      Spacing
+        spacing of T before a: -100 → -20
+
+      """
+    expect run_command("ship 2.0 --breaking") == CommandResult { stdout: breaking }
+    warned = """
+      Alp 2.1: a fix
+
+      No measurement has changed, so documents set in 2.0 keep their line breaks.
+      Documents may reflow if you're updating from 1.0.
+
+      """
+    expect run_command("notes 2.1") == CommandResult { stdout: warned }
+    traced = """
+      Alp 2.1 is a fix: no measurement has changed since 2.0.
+
+      Samples, compared with 2.0
+        No line break moves.
+
+      From 1.0 it's a breaking change: it respaces 1 pair, and reflows 1 sample.
+        "Tight" from 2.0, 10pt in 23pt, paragraph 1
+      {tight_trace}
+
+      """
+    expect run_command("check 2.1") == CommandResult { stdout: traced }
+    expect run_command("ship 2.1") == CommandResult { stdout: warned }
+  })
+}
+
+const proof_sheet = "== Proof | 10pt | 23pt 40pt\nTa Ta Ta\n\noo oo oo\n\nTa oo Ta\n"
+
+test "deleting or rewording a sample doesn't let a breaking build ship" with scenarios {
+  scenarios.run(main, autostart: false, () => {
+    write_alp("1.0", -100, proof_sheet)
+    write_alp("1.1", -20, each(plain, proof_sheet.replace("Ta", "To")))
+    expect run_command("ship 1.0 --first").exit_code == 0
+    expect run_command("ship 1.1") == CommandResult {
+      exit_code: 1,
+      stderr: "reflow: Alp 1.1 is a breaking change. To ship it anyway, add --breaking\n",
+    }
+  })
+}
+
 // After 1.1, shipping 1.0.1 would remove a character.
 table Concurrent | arguments: Str {
   ship_fix       | "ship 1.0.1"
