@@ -3,6 +3,7 @@ import server/scenarios {
   CommandResult, check_all_or_nothing, check_concurrent, read_file, remove_file, run_command,
   write_file,
 }
+import ./sketches { Sketch, SmallSpacing }
 
 const letters = "space 1\na 2\nf 2\ni 2\nz 2\n"
 
@@ -382,6 +383,64 @@ test "deleting or rewording a sample doesn't let a breaking build ship" with sce
     expect run_command("ship 1.1") == CommandResult {
       exit_code: 1,
       stderr: "reflow: Alp 1.1 is a breaking change. To ship it anyway, add --breaking\n",
+    }
+  })
+}
+
+// Each has one break, which depends on how its own pair is spaced and on the column.
+table Probe | text: Str {
+  aa        | "aa aa"
+  fa        | "fa fa"
+  ai        | "ai ai"
+}
+
+type ProbeColumn = Int where 17 <= it <= 23
+
+// Builds differ only in their spacing, so nothing but a sample can make one breaking.
+data Draft { spacings: [SmallSpacing; 3], probes: [(Probe, ProbeColumn); 2] }
+
+fn Draft.sketch(self) -> Sketch {
+  Sketch {}.edited([
+    :space_pair(:a, :a, @spacings[0]),
+    :space_pair(:f, :a, @spacings[1]),
+    :space_pair(:a, :i, @spacings[2]),
+  ])
+}
+
+fn Draft.write(self, version: Str) {
+  (widths, ligatures, kerning) = @sketch().tables()
+  write_build(version, widths, kerning)
+  write_file("{version}/font.txt", "name Säntis\nversion {version}\nunits-per-em 16\n")
+  write_file("{version}/ligatures.txt", ligatures)
+  samples = @probes.map(((probe, column)) => "== Test | 16pt | {column}pt\n{probe.text}\n")
+  write_file("{version}/samples.txt", samples.join(""))
+}
+
+// Sets every paragraph of the drafts with the plain typesetter, and leaves none out.
+fn reflows_any(was: Sketch, now: Sketch, drafts: [Draft]) -> Bool {
+  drafts.any(draft => draft.probes.any(((probe, column)) => {
+    words = probe.text.words().map(word => "{word}")
+    was.set(words, column, now) != now.set(words, column, was)
+  }))
+}
+
+test "a build is breaking from just the releases in which a paragraph, new or shipped, moves" (
+  drafts: [Draft; 4],
+) with scenarios {
+  scenarios.run(main, autostart: false, () => {
+    for at, draft in drafts { draft.write("{at}") }
+    expect run_command("ship 0 --first").exit_code == 0
+    for at in 1..drafts.size {
+      broken = List
+        .filled_by(at, was => was)
+        .filter(was => reflows_any(drafts[was].sketch(), drafts[at].sketch(), drafts[..at + 1]))
+      is_breaking = broken.has(at - 1)
+      expect run_command("check {at}").exit_code == if is_breaking { 1 } else { 0 }
+      shipped = run_command("ship {at}{if is_breaking { " --breaking" } else { "" }}")
+      expect shipped.exit_code == 0
+      warned = broken.filter(was => was < at - 1).reversed().map(was => "{was}").join(", ")
+      (_, warning) = shipped.stdout.cut_text("updating from ")
+      expect (warning?.cut('.').0 else "") == warned
     }
   })
 }

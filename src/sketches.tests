@@ -109,24 +109,30 @@ pub fn Sketch.ungrouped(self) -> Sketch {
 
 // Writes the sketch out as tables, and has the program read them.
 pub fn Sketch.font(self) -> Font {
+  (widths, ligatures, kerning) = @tables()
+  font_of(widths, ligatures, kerning, @units_per_em)
+}
+
+// The widths, the ligatures and the kerning, with a line for each row.
+pub fn Sketch.tables(self) -> (Text, Text, Text) {
   var widths = "", ligatures = "", kerning = ""
   for mark in @marks() {
-    row = "{mark.spelling} {@widths[mark]};"
+    row = "{mark.spelling} {@widths[mark]}\n"
     if mark.text.size == 1 { widths += row } else { ligatures += row }
   }
 
   for group in Group.all {
-    kerning += "left @{group.name} = {@members(@left_groups, group)};"
-    kerning += "right @{group.name} = {@members(@right_groups, group)};"
+    kerning += "left @{group.name} = {@members(@left_groups, group)}\n"
+    kerning += "right @{group.name} = {@members(@right_groups, group)}\n"
   }
 
   for (left, right), spacing in @rules {
     if @spell(left) is some(first) and @spell(right) is some(second) {
-      kerning += "{first} {second} {spacing};"
+      kerning += "{first} {second} {spacing}\n"
     }
   }
 
-  font_of(widths, ligatures, kerning, @units_per_em)
+  (widths, ligatures, kerning)
 }
 
 fn Sketch.members(self, groups: Map<Mark, Group>, group: Group) -> Text {
