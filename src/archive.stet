@@ -73,7 +73,7 @@ fn check_history(folder: Str, font_name: Str, entries: [Entry]) {
 
   for at, entry in entries {
     file = "{folder}/{file_name(at + 1)}"
-    Release { version, font } = entry.release
+    Release { version, font, samples: _ } = entry.release
     if unicode.name_key(entry.name) != unicode.name_key(font_name) {
       fail Damage { message: "{file}: it's {entry.name}, and not {font_name}" }
     }

@@ -139,7 +139,7 @@ fn draft_entry(releases: [Release], candidate: Build) -> Entry {
   claim result.verdict is :breaking or is_compatible(releases, result.release)
 
   name = candidate.name
-  release = Release { version: candidate.version, font: candidate.font }
+  release = Release { version: candidate.version, font: candidate.font, samples: candidate.samples }
   if releases.is_empty() {
     return Entry {
       name,

@@ -387,6 +387,87 @@ test "deleting or rewording a sample doesn't let a breaking build ship" with sce
   })
 }
 
+test "a saved sample is traced after the build's, without the paragraphs that repeat"
+    with scenarios {
+  scenarios.run(main, autostart: false, () => {
+    write_alp("1.0", -100, proof_sheet)
+    write_alp("1.1", -20, "== Short | 10.0pt | 23.00pt\nTa Ta Ta\n")
+    expect run_command("ship 1.0 --first").exit_code == 0
+    expected = """
+      Alp 1.1 is a breaking change: it respaces 1 pair, and reflows 2 samples.
+
+      Changes since 1.0
+        spacing of T before a: -100 → -20
+
+      Samples, compared with 1.0
+        "Short", 10pt in 23pt, paragraph 1
+      {tight_trace}
+
+        "Proof" from 1.0, 10pt in 23pt, paragraph 3
+          was  1 | Ta oo
+          now  1 | Ta
+          now  2 | oo
+          Line 1 has no room for "oo", which fitted with 50 units to spare and is now 30 over:
+             +80  spacing of T before a: -100 → -20
+          Line 2 moves because line 1 did.
+          Line 2 has no room for "Ta", which would have fitted with 50 units to spare and is now 30 over:
+             +80  spacing of T before a: -100 → -20
+
+      """
+    expect run_command("check 1.1") == CommandResult { exit_code: 1, stdout: expected }
+  })
+}
+
+test "a saved sample tries its pairs and ligatures, and has its stand-ins named" with scenarios {
+  scenarios.run(main, autostart: false, () => {
+    write_alp("1.0", -100, "== Wide | 10pt | 99pt\nTa aa ß")
+    write_alp("1.1", -20, plain)
+    write_file("1.1/ligatures.txt", "a_a 900\nT_T 900")
+    expect run_command("ship 1.0 --first").exit_code == 0
+    expected = """
+      In no sample, and could still move a customer's line breaks
+        new ligature T_T
+
+      Set as stand-ins, since 1.0 or this build lacks them
+        ß
+
+      """
+    expect run_command("check 1.1").stdout.ends_with(expected)
+    write_file("1.1/samples.txt", "")
+    expect run_command("check 1.1") == refused("samples.txt: there are no samples")
+  })
+}
+
+test "a release that was saved without samples has none, and is never rewritten" with scenarios {
+  scenarios.run(main, autostart: false, () => {
+    saved = `{"name":"Alp","verdict":"addition","notes":["Alp 1.0: the first release","",`
+      + `"It has 4 characters and 0 ligatures."],"release":{"version":"1.0","font":{`
+      + `"units_per_em":1000,"widths":{" ":250,"T":600,"a":500,"o":500},"kerning":{`
+      + `"left_groups":{},"right_groups":{},"glyph_rules":{"T":{"by_glyph":{"a":-100},`
+      + `"by_group":{}}},"group_rules":{}}}}}`
+    write_file("releases/alp/0001.json", saved)
+    write_alp("1.1", -20, plain)
+    expected = """
+      Alp 1.1 is a fix: it respaces 1 pair, and reflows no sample.
+
+      Changes since 1.0
+        spacing of T before a: -100 → -20
+
+      Samples, compared with 1.0
+        No line break moves.
+
+      In no sample, and could still move a customer's line breaks
+        spacing of T before a: -100 → -20
+
+      """
+    expect run_command("check 1.1") == CommandResult { stdout: expected }
+    write_alp("2.0", -20, tight)
+    expect run_command("ship 2.0 --breaking").exit_code == 0
+    expect run_command("notes 1.1").stdout.contains("updating from 1.0.")
+    expect read_file("releases/alp/0001.json") == saved
+  })
+}
+
 // Each has one break, which depends on how its own pair is spaced and on the column.
 table Probe | text: Str {
   aa        | "aa aa"

@@ -146,10 +146,10 @@ pub fn find(was: Setter, now: Setter, sample: Sample) -> List<Reflow> {
   claim traces_sample(result, was.font, now.font, sample)
 
   var reflows = List<Reflow>()
-  for index, paragraph in sample.paragraphs {
+  for paragraph in sample.paragraphs {
     before = Galley.new(was, sample, paragraph.words)
     after = Galley.new(now, sample, paragraph.words)
-    if compare(before, after, index + 1) is some(reflow) { reflows.push(reflow) }
+    if compare(before, after, paragraph.number) is some(reflow) { reflows.push(reflow) }
   }
 
   reflows

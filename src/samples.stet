@@ -1,4 +1,5 @@
 // The sample paragraphs, and the columns that they're set in.
+import json { Json }
 import unicode
 import ./font { UnitsPerEm }
 import ./rows { Mistake }
@@ -13,6 +14,7 @@ type Hundredths = Decimal(2)
 pub type Amount = Hundredths where 0.01 <= it <= 1_000_000
 
 pub data Length { amount: Amount, unit: Unit }
+pub Length is Json
 
 pub Length is Shown {
   fn text(self) -> Text { "{@amount.text().without_trailing_zeros()}{@unit.name}" }
@@ -20,11 +22,30 @@ pub Length is Shown {
 
 fn Length.steps(self) -> Int { @amount.units * @unit.steps_per_hundredth }
 
-pub data Paragraph { words: List<Text> }
+// Paragraphs count from 1 below each heading, and keep their numbers if others are left out.
+pub data Paragraph { number: Int, words: List<Text> }
 
-pub data Sample { title: Text, size: Length, column: Length, paragraphs: List<Paragraph> }
+pub data Sample {
+  title: Text,
+  size: Length,
+  column: Length,
+  paragraphs: List<Paragraph>,
+  from_version: Text? = none,  // This is set as the sample is gathered from a release.
+}
 
-pub fn Sample.label(self) -> Text { "\"{@title}\", {@size} in {@column}" }
+pub Sample is Json
+
+pub fn Sample.label(self) -> Text {
+  origin = if @from_version is some(version) { " from {version}" } else { "" }
+  "\"{@title}\"{origin}, {@size} in {@column}"
+}
+
+// All that a paragraph's breaks depend on, apart from the font. The lengths are in steps.
+pub data Setting { size: Int, column: Int, words: List<Text> }
+
+pub fn Sample.setting_of(self, paragraph: Paragraph) -> Setting {
+  Setting { size: @size.steps(), column: @column.steps(), words: paragraph.words }
+}
 
 // An inch is 72 points or 25.4 millimetres.
 spec fn in_ten_inches(unit: Unit) -> Int {
@@ -70,7 +91,10 @@ pub fn read(text: Str) -> List<Sample> {
       is_in_paragraph = false
     } else {
       edit section = sections.last() else fail mistake(index + 1, "expected {heading_form}")
-      if not is_in_paragraph { section.paragraphs.push(Paragraph { words: [] }) }
+      if not is_in_paragraph {
+        section.paragraphs.push(Paragraph { number: section.paragraphs.size + 1, words: [] })
+      }
+
       edit paragraph = section.paragraphs[section.paragraphs.size - 1]
       for word in line.words() { paragraph.words.push(word) }
       is_in_paragraph = true

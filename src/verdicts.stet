@@ -3,6 +3,7 @@ import json { Json }
 import ./changes { Change, Counts }
 import ./coverage
 import ./font { Font }
+import ./gathering
 import ./glyphs { Glyph }
 import ./moves { Reflow }
 import ./samples { Sample }
@@ -16,8 +17,13 @@ pub table Verdict | description: Str {
 
 pub Verdict is Json
 
-pub data Release { version: Text, font: Font }
-pub Release is Json
+// Earlier versions of this program saved no samples.
+pub data Release { version: Text, font: Font, samples: List<Sample>? = none }
+pub Release is Json { null_is_none = false }
+
+pub fn Release.saved_samples(self) -> [Sample] {
+  if @samples is some(saved) { saved } else { [] }
+}
 
 pub data MovedSample { label: Text, reflows: List<Reflow> }
 
@@ -121,8 +127,8 @@ pub spec fn judges_each_release(
     }
 }
 
-// `releases` are in the order that they were shipped.
-pub fn review(releases: [Release], font: Font, samples: [Sample]) -> Review {
+// `releases` are in the order that they were shipped, and `own` are the build's samples.
+pub fn review(releases: [Release], font: Font, own: [Sample]) -> Review {
   require releases.size > 0
 
   spec newest = releases[releases.size - 1].font
@@ -134,15 +140,16 @@ pub fn review(releases: [Release], font: Font, samples: [Sample]) -> Review {
   claim result.verdict is :breaking or keeps_widths(newest, font)
   claim (result.verdict is not :breaking)
     == (keeps_widths(newest, font)
-      and keeps_breaks(newest, font, samples)
+      and keeps_breaks(newest, font, own)
       and every glyph, width in font.widths { is_back_as_it_was(releases, glyph, width) })
   claim if result.verdict is not :breaking {
     (result.verdict is :fix) == adds_nothing(newest, font)
   }
 
-  claim result.verdict == due_verdict(releases, font, samples)
-  claim judges_each_release(result, releases, font, samples)
+  claim result.verdict == due_verdict(releases, font, own)
+  claim judges_each_release(result, releases, font, own)
 
+  samples = gathering.gather(releases, own)
   last = releases.size - 1
   since_latest = changes.between(releases[last].font, font)
   latest = compare(releases[last], font, since_latest, samples)
