@@ -3,6 +3,7 @@
 import io
 import json { Json }
 import unicode
+import ./samples
 import ./typesetting
 import ./verdicts { Release, Verdict }
 
@@ -73,7 +74,7 @@ fn check_history(folder: Str, font_name: Str, entries: [Entry]) {
 
   for at, entry in entries {
     file = "{folder}/{file_name(at + 1)}"
-    Release { version, font, samples: _ } = entry.release
+    Release { version, font, samples: saved } = entry.release
     if unicode.name_key(entry.name) != unicode.name_key(font_name) {
       fail Damage { message: "{file}: it's {entry.name}, and not {font_name}" }
     }
@@ -84,6 +85,10 @@ fn check_history(folder: Str, font_name: Str, entries: [Entry]) {
 
     if not font.widths.all((glyph, _) => font.has_characters(glyph)) {
       fail Damage { message: "{file}: a ligature joins a character that has no width" }
+    }
+
+    if saved is some(supplied) and not samples.could_be_supplied(supplied) {
+      fail Damage { message: "{file}: no build could have had its samples" }
     }
   }
 }

@@ -198,6 +198,62 @@ test "a saved font that has lost a ligature's letter is refused" with scenarios 
   })
 }
 
+// The samples of 1.0, as they're saved. Later versions of the program have to read these too.
+const saved_samples = `[{"title":"Test","size":{"amount":100.00,"unit":"pt"},`
+  + `"column":{"amount":7.00,"unit":"pt"},"paragraphs":[{"number":1,"words":["a","fi","aa"]}]}]`
+
+fn edit_saved_samples(from: Str, to: Str) {
+  saved = saved_text("releases/säntis/0001.json")
+  expect saved.contains(saved_samples) and saved_samples.contains(from)
+  write_file(
+    "releases/säntis/0001.json",
+    saved.replace(saved_samples, saved_samples.replace(from, to)),
+  )
+}
+
+test "saved samples that no build could have had are refused" with scenarios {
+  with_builds(() => {
+    (from, to) = each(
+      (saved_samples, "[]"),
+      (`{"number":1,"words":["a","fi","aa"]}`, ""),
+      (`"a","fi","aa"`, ""),
+      (`"a","fi","aa"`, `"\u00a0"`),
+      (`"fi"`, `""`),
+      (`"fi"`, `"f i"`),
+      (`"fi"`, `"f\ni"`),
+      (`"a"`, `"==a"`),
+      (`"Test"`, `""`),
+      (`"Test"`, `"Te|st"`),
+      (`"number":1`, `"number":2`),
+      (`"title"`, `"from_version":"0","title"`),
+    )
+    edit_saved_samples(from, to)
+    for command in ["check 1.1", "notes 1.1", "ship 1.1", "history säntis", "list"] {
+      expect run_command(command) == damage("säntis/0001.json: no build could have had its samples")
+    }
+  })
+}
+
+test "a saved length that no build could have had is refused, and so are null samples"
+    with scenarios {
+  with_builds(() => {
+    (from, to) = each(
+      ("7.00", "0"),
+      ("100.00", "-1"),
+      ("7.00", "7.001"),
+      ("7.00", "1000000.01"),
+      (`"pt"`, `"in"`),
+      (saved_samples, "null"),
+    )
+    edit_saved_samples(from, to)
+    outcome = run_command("ship 1.1")
+    expect outcome.exit_code == 2
+    expect outcome.stderr.starts_with(
+      `reflow: the archive is damaged: säntis/0001.json: "release.samples`
+    )
+  })
+}
+
 test "check traces a moved break, exits with 1 and saves nothing" with scenarios {
   with_builds(() => {
     write_build("3", kerning: "f i 2\na space -1")

@@ -113,6 +113,18 @@ pub fn read(text: Str) -> List<Sample> {
   samples
 }
 
+// A build could have had these samples if a file that spells them out reads back the same.
+pub fn could_be_supplied(samples: [Sample]) -> Bool {
+  var text = ""
+  for sample in samples {
+    text.add("== {sample.title} | {sample.size} | {sample.column}\n")
+    for paragraph in sample.paragraphs { text.add("{paragraph.words.join(" ")}\n\n") }
+  }
+
+  read_back = read(text) catch Mistake(_) { return false }
+  read_back == samples
+}
+
 // Joining files or pasting text can leave these around a heading.
 fn is_unseen(character: Char) -> Bool {
   character.is_space() or unicode.is_default_ignorable(character)

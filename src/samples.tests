@@ -46,3 +46,33 @@ test "mistakes in the samples" {
   expect mistake_in("== A | {length} | 1pt\na")
     == "1: \"{length}\" isn't a length from 0.01 to 1000000, such as 9.5pt or 60mm"
 }
+
+// Joined in any order, these make odd titles, lines that nearly look blank and near-headings.
+table Piece | text: Str {
+  letter    | "a"
+  equals    | "="
+  bar       | "|"
+  quote     | "\""
+  space     | " "
+  tab       | "\t"
+  line_end  | "\n"
+  carriage  | "\r"
+  form_feed | "\u{c}"
+  next_line | "\u{85}"
+  no_break  | "\u{a0}"
+  soft      | "\u{ad}"
+  mark      | "\u{feff}"
+  heading   | "\n== B | 1000000mm | 0.01pt 100.50mm\nb"
+}
+
+// Otherwise a release could be shipped, and then be refused as damage for good.
+test "whatever samples are read could have been supplied" (title: [Piece; 2], body: List<Piece>) {
+  joined = body.map(piece => piece.text).join("")
+  text = each(
+    "=={title[0].text}{title[1].text}| 10pt | 20pt\na",
+    "== A | 10pt | 20pt\n{joined}",
+    "== A | 10pt | 20pt\n\u{ad}{joined}a",
+  )
+  samples = read(text) catch Mistake(_) { return }
+  expect could_be_supplied(samples)
+}
