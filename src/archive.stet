@@ -24,12 +24,13 @@ fn folder_name(font_name: Str) -> Text {
 
 fn file_name(number: Int) -> Text { "{number.zero_pad(4)}.json" }
 
-// The entries are all of this font, each with a version of its own and a width for every character
-// that its ligatures join.
+// The entries are all of this font, each with a version of its own, a width for every character
+// that its ligatures join, and no samples that a build couldn't have had.
 spec fn is_history_of(font_name: Str, entries: [Entry]) -> Bool {
   every at, entry in entries {
     unicode.name_key(entry.name) == unicode.name_key(font_name)
       and (every earlier in entries[..at] { earlier.release.version != entry.release.version })
+      and (if entry.release.samples is some(saved) { samples.could_be_supplied(saved) })
       and every glyph, _ in entry.release.font.widths {
         typesetting.can_write(entry.release.font, glyph)
       }

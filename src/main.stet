@@ -132,6 +132,7 @@ spec fn is_record_of(entry: Entry, candidate: Build) -> Bool {
   entry.name == candidate.name
     and entry.release.version == candidate.version
     and identical(entry.release.font, candidate.font)
+    and entry.release.samples == candidate.samples
 }
 
 fn draft_entry(releases: [Release], candidate: Build) -> Entry {

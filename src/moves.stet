@@ -3,7 +3,7 @@ import ./causes { Cause }
 import ./changes { Change }
 import ./font { Font }
 import ./lines { Line, Word }
-import ./samples { Sample }
+import ./samples { Paragraph, Sample }
 import ./setter { Setter }
 import ./typesetting { Page }
 
@@ -61,13 +61,28 @@ pub spec fn page_of(font: Font, other: Font, sample: Sample, words: [Text]) -> P
   Page { font, other, words, room: sample.room(font.units_per_em) }
 }
 
-spec fn breaks_alike(was: Font, now: Font, sample: Sample, words: [Text]) -> Bool {
+pub spec fn breaks_alike(was: Font, now: Font, sample: Sample, words: [Text]) -> Bool {
   page_of(was, now, sample, words).breaks(0) == page_of(now, was, sample, words).breaks(0)
 }
 
 // Every paragraph of the sample breaks at the same words in both fonts.
 pub spec fn sets_alike(was: Font, now: Font, sample: Sample) -> Bool {
   every paragraph in sample.paragraphs { breaks_alike(was, now, sample, paragraph.words) }
+}
+
+// A paragraph breaks the same way in any sample that has its setting.
+pub proof fn settings_decide(
+  was: Font,
+  now: Font,
+  sample: Sample,
+  other: Sample,
+  paragraph: Paragraph,
+) {
+  require sets_alike(was, now, sample), sample.has_setting(other.setting_of(paragraph))
+  claim breaks_alike(was, now, other, paragraph.words)
+
+  prove sample.room(was.units_per_em) == other.room(was.units_per_em)
+  prove sample.room(now.units_per_em) == other.room(now.units_per_em)
 }
 
 // The causes are real changes, each with its own share. A change of em changes the room, and
@@ -117,19 +132,32 @@ spec fn traces_paragraph(moved: [NewLine], was: Page, now: Page) -> Bool {
   }
 }
 
-spec fn is_reflow_of(reflow: Reflow, was: Font, now: Font, sample: Sample) -> Bool {
+spec fn is_reflow_of(
+  reflow: Reflow,
+  was: Font,
+  now: Font,
+  sample: Sample,
+  paragraph: Paragraph,
+) -> Bool {
   opaque
-  words = sample.paragraphs.get(reflow.paragraph - 1)?.words else return false
-  traces_paragraph(reflow.now, page_of(was, now, sample, words), page_of(now, was, sample, words))
+  Paragraph { number, words } = paragraph
+  reflow.paragraph == number
+    and traces_paragraph(
+      reflow.now,
+      page_of(was, now, sample, words),
+      page_of(now, was, sample, words),
+    )
 }
 
 // The paragraphs that break differently are listed, and each is traced.
 pub spec fn traces_sample(reflows: [Reflow], was: Font, now: Font, sample: Sample) -> Bool {
   opaque
-  (every reflow in reflows { is_reflow_of(reflow, was, now, sample) })
-    and every index, paragraph in sample.paragraphs {
+  (every reflow in reflows {
+    any paragraph in sample.paragraphs { is_reflow_of(reflow, was, now, sample, paragraph) }
+  })
+    and every paragraph in sample.paragraphs {
       breaks_alike(was, now, sample, paragraph.words)
-        or any reflow in reflows { reflow.paragraph == index + 1 }
+        or any reflow in reflows { is_reflow_of(reflow, was, now, sample, paragraph) }
     }
 }
 
@@ -146,7 +174,16 @@ pub fn find(was: Setter, now: Setter, sample: Sample) -> List<Reflow> {
   claim traces_sample(result, was.font, now.font, sample)
 
   var reflows = List<Reflow>()
-  for paragraph in sample.paragraphs {
+  for done, paragraph in sample.paragraphs {
+    invariant every reflow in reflows {
+      any each in sample.paragraphs { is_reflow_of(reflow, was.font, now.font, sample, each) }
+    }
+
+    invariant every each in sample.paragraphs[..done] {
+      breaks_alike(was.font, now.font, sample, each.words)
+        or any reflow in reflows { is_reflow_of(reflow, was.font, now.font, sample, each) }
+    }
+
     before = Galley.new(was, sample, paragraph.words)
     after = Galley.new(now, sample, paragraph.words)
     if compare(before, after, paragraph.number) is some(reflow) { reflows.push(reflow) }

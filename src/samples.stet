@@ -47,6 +47,10 @@ pub fn Sample.setting_of(self, paragraph: Paragraph) -> Setting {
   Setting { size: @size.steps(), column: @column.steps(), words: paragraph.words }
 }
 
+pub spec fn Sample.has_setting(self, setting: Setting) -> Bool {
+  any paragraph in @paragraphs { @setting_of(paragraph) == setting }
+}
+
 // An inch is 72 points or 25.4 millimetres.
 spec fn in_ten_inches(unit: Unit) -> Int {
   match unit {
@@ -82,6 +86,12 @@ const heading_form = "a heading such as \"== Title | 10pt | 60mm 85mm\""
 
 // Returns a sample for each column of each heading.
 pub fn read(text: Str) -> List<Sample> {
+  claim if succeeds {
+    every sample in result {
+      every at, paragraph in sample.paragraphs { paragraph.number == at + 1 }
+    }
+  }
+
   var sections = List<Section>(), is_in_paragraph = false
   for index, line in rows.lines(text) {
     if unicode.trim_where(line, is_unseen).strip_prefix("==") is some(heading) {

@@ -6,7 +6,7 @@ import ./font { Font }
 import ./gathering
 import ./glyphs { Glyph }
 import ./moves { Reflow }
-import ./samples { Sample }
+import ./samples { Sample, Setting }
 import ./setter { Setter }
 
 pub table Verdict | description: Str {
@@ -62,6 +62,29 @@ spec fn keeps_breaks(was: Font, now: Font, samples: [Sample]) -> Bool {
   every sample in samples { moves.sets_alike(was, now, sample) }
 }
 
+// Only the paragraphs' settings matter, and not how often or under what title each comes.
+proof fn repeats_add_nothing(was: Font, now: Font, samples: [Sample], repeats: [Sample]) {
+  require every setting: Setting {
+    if gathering.has_setting(repeats, setting) { gathering.has_setting(samples, setting) }
+  }
+
+  claim if keeps_breaks(was, now, samples) { keeps_breaks(was, now, repeats) }
+
+  if keeps_breaks(was, now, samples) {
+    prove every repeat in repeats { moves.sets_alike(was, now, repeat) } by {
+      prove every paragraph in repeat.paragraphs {
+        moves.breaks_alike(was, now, repeat, paragraph.words)
+      } by {
+        spec setting = repeat.setting_of(paragraph)
+        prove gathering.has_setting(repeats, setting)
+        if samples.first_where(sample => sample.has_setting(setting)) is some(first) {
+          moves.settings_decide(was, now, first, repeat, paragraph)
+        }
+      }
+    }
+  }
+}
+
 // If the latest release lacks the glyph, it's as wide as in the last one that had it.
 spec fn is_back_as_it_was(releases: [Release], glyph: Glyph, width: Int) -> Bool {
   every at in 0..releases.size - 1 {
@@ -85,13 +108,13 @@ pub spec fn verdict_from(was: Font, now: Font, samples: [Sample]) -> Verdict {
 }
 
 // What the build is to the foundry. A first release is an addition.
-pub spec fn due_verdict(releases: [Release], font: Font, samples: [Sample]) -> Verdict {
+pub spec fn due_verdict(releases: [Release], font: Font, own: [Sample]) -> Verdict {
   newest = releases.last() else return :addition
   if not every glyph, width in font.widths { is_back_as_it_was(releases, glyph, width) } {
     return :breaking
   }
 
-  verdict_from(newest.font, font, samples)
+  verdict_from(newest.font, font, gathering.all_samples(releases, own))
 }
 
 pub spec fn is_about(
@@ -127,6 +150,22 @@ pub spec fn judges_each_release(
     }
 }
 
+// The build is breaking from a release in which any paragraph that was ever shipped breaks
+// differently, whatever its own samples are.
+spec fn hides_no_reflow(review: Review, releases: [Release], font: Font) -> Bool {
+  every at, release in releases {
+    if any shipped in releases {
+      shipped.samples is some(saved) and not keeps_breaks(release.font, font, saved)
+    } {
+      if at == releases.size - 1 {
+        review.verdict is :breaking
+      } else {
+        review.earlier.get(releases.size - 2 - at)?.verdict == :breaking
+      }
+    }
+  }
+}
+
 // `releases` are in the order that they were shipped, and `own` are the build's samples.
 pub fn review(releases: [Release], font: Font, own: [Sample]) -> Review {
   require releases.size > 0
@@ -140,16 +179,18 @@ pub fn review(releases: [Release], font: Font, own: [Sample]) -> Review {
   claim result.verdict is :breaking or keeps_widths(newest, font)
   claim (result.verdict is not :breaking)
     == (keeps_widths(newest, font)
-      and keeps_breaks(newest, font, own)
+      and keeps_breaks(newest, font, gathering.all_samples(releases, own))
       and every glyph, width in font.widths { is_back_as_it_was(releases, glyph, width) })
   claim if result.verdict is not :breaking {
     (result.verdict is :fix) == adds_nothing(newest, font)
   }
 
   claim result.verdict == due_verdict(releases, font, own)
-  claim judges_each_release(result, releases, font, own)
+  claim judges_each_release(result, releases, font, gathering.gather(releases, own))
+  claim hides_no_reflow(result, releases, font)
 
   samples = gathering.gather(releases, own)
+  proof gathering_keeps_verdicts(releases, font, own)
   last = releases.size - 1
   since_latest = changes.between(releases[last].font, font)
   latest = compare(releases[last], font, since_latest, samples)
@@ -161,6 +202,19 @@ pub fn review(releases: [Release], font: Font, own: [Sample]) -> Review {
     changes: since_latest,
     latest,
     earlier: compare_each(releases[..last], font, samples),
+  }
+}
+
+// Leaving out the repeated paragraphs changes no release's verdict.
+pub proof fn gathering_keeps_verdicts(releases: [Release], font: Font, own: [Sample]) {
+  spec gathered = gathering.gather(releases, own)
+  spec all = gathering.all_samples(releases, own)
+  claim every release in releases {
+    keeps_breaks(release.font, font, gathered) == keeps_breaks(release.font, font, all)
+      and verdict_from(release.font, font, gathered) == verdict_from(release.font, font, all)
+  } by {
+    repeats_add_nothing(release.font, font, gathered, all)
+    repeats_add_nothing(release.font, font, all, gathered)
   }
 }
 
