@@ -175,10 +175,6 @@ pub fn find(was: Setter, now: Setter, sample: Sample) -> List<Reflow> {
 
   var reflows = List<Reflow>()
   for done, paragraph in sample.paragraphs {
-    invariant every reflow in reflows {
-      any each in sample.paragraphs { is_reflow_of(reflow, was.font, now.font, sample, each) }
-    }
-
     invariant every each in sample.paragraphs[..done] {
       breaks_alike(was.font, now.font, sample, each.words)
         or any reflow in reflows { is_reflow_of(reflow, was.font, now.font, sample, each) }

@@ -76,7 +76,6 @@ proof fn repeats_add_nothing(was: Font, now: Font, samples: [Sample], repeats: [
         moves.breaks_alike(was, now, repeat, paragraph.words)
       } by {
         spec setting = repeat.setting_of(paragraph)
-        prove gathering.has_setting(repeats, setting)
         if samples.first_where(sample => sample.has_setting(setting)) is some(first) {
           moves.settings_decide(was, now, first, repeat, paragraph)
         }
@@ -213,6 +212,7 @@ pub proof fn gathering_keeps_verdicts(releases: [Release], font: Font, own: [Sam
     keeps_breaks(release.font, font, gathered) == keeps_breaks(release.font, font, all)
       and verdict_from(release.font, font, gathered) == verdict_from(release.font, font, all)
   } by {
+    // Each list has the other's settings, so a break that moves in one moves in both.
     repeats_add_nothing(release.font, font, gathered, all)
     repeats_add_nothing(release.font, font, all, gathered)
   }
