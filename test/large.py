@@ -57,3 +57,12 @@ expect(
     "Large 3 is a breaking change: it respaces 1,000,000 pairs, and reflows 1 sample.",
 )
 expect(["ship", "3", "--breaking"], 0, "Large 3: a breaking change")
+
+# The long sample is dropped, but it was shipped, and so it's still set.
+with open("2/samples.txt", "w", encoding="utf-8") as file:
+    file.write(f"== Short | 10pt | 100mm\n{GLYPHS[0]}")
+expect(
+    ["check", "2"],
+    1,
+    "Large 2 is a breaking change: it respaces 1,000,000 pairs, and reflows 1 sample.",
+)
