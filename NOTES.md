@@ -1,29 +1,7 @@
 # Notes
 
 ## Open questions
-- **Should a release's samples be saved with it?** They aren't: only the build's are used. So if 2.0
-  was breaking because a sample moved, and 2.1 drops that sample, 2.1 is a fix from 1.0 and its notes
-  don't warn 1.0's customers. Dropping the sample from 2.0 would have made that a fix too. Saved
-  samples would prevent both, but then a sample could never be retired.
-- **Should the archive notice that it's been edited by hand?** If someone deletes the newest file, or
-  changes a number in one, later builds are judged by what's left, and a breaking one can pass as a
-  fix. Noticing both takes a checksum and a record that's kept elsewhere. Until then, keep the
-  archive under version control.
-- **Is a spacing change that moves no sample a fix?** The spec names only removals and widths as
-  always breaking, so it is. It could still move a customer's text, so the report lists the changes
-  that no sample tries, and the release notes make no promise about them. A new ligature of old
-  characters is an addition on the same terms. A pair counts as tried if it's anywhere in a sample,
-  even where no break could move: in a short line, or in Chinese text with no spaces.
-- **Is a ligature a character?** Here it counts as one: removing it, or changing its width, is
-  always breaking. So is changing the units per em, which rescales every width.
-- **Which release decides the verdict?** The one shipped last. Otherwise every build after one
-  breaking release would be breaking for good. Each earlier release gets its own verdict in the
-  report. But a character that was removed, and comes back at another width, is breaking.
-- **What if a character comes back after the em has changed?** Its width is compared in units, as
-  the spec says. So after the em is doubled, it's an addition at its old number, which is half as
-  wide on the page, and breaking at twice that. The alternative is to call both breaking.
-- **Can a font be renamed?** No. Under a new name it's a new font, with no releases.
-- **What is a build that changes no measurement?** A fix, since the spec has only three classes.
+None.
 
 ## Rules that must always hold
 1. If I remove a character or alter a shipped width, even by one unit, the build is breaking,
@@ -33,12 +11,29 @@
 4. If a line break in one of my samples moves, the build is breaking.
 5. Every moved break is traced to changes that really happened, and they account for the move to
    the last font unit.
-6. A shipped release is never changed or lost, and a breaking one is never saved unless I say so.
+6. A shipped release is never changed or lost, and neither are its samples. A breaking one is never
+   saved unless I say so.
 7. The release notes promise that line breaks stay only if that's so for all the text that they
    speak of, and not just for my samples. They warn of each earlier release that the build
    breaks.
+8. If a paragraph that I've ever shipped with a font breaks differently in the build than in some
+   release, the build is breaking from that release, whatever its own samples now say.
+9. Leaving out a repeated paragraph never changes a verdict or a warning.
 
 ## Other rules
+- A respacing that moves no sample is a fix, and a new ligature of old characters that moves none is
+  an addition. The release notes make no promise about either. A pair counts as tried if it's
+  anywhere in a sample, even where no break could move: in a short line, or in Chinese text with no
+  spaces.
+- A ligature counts as a character: removing it, or changing its width, is always breaking. So is
+  changing the units per em.
+- The release shipped last decides the verdict, and each earlier one gets its own in the report. But
+  a character that was removed, and comes back at another width, is breaking.
+- A character that comes back is compared in font units, whatever the em. So after the em is doubled,
+  it's an addition at its old number, and breaking at twice that.
+- A build that changes no measurement is a fix.
+- A font can't be renamed. Under a new name it's a new font, with no releases.
+- A number that's edited by hand in the archive, or a deleted newest release, need not be noticed.
 - Numbers have OpenType's ranges: widths 0 to 65,535, spacing -32,768 to 32,767, and units per em 16
   to 16,384. A fraction is refused, never rounded. Sizes and columns are 0.01 to 1,000,000, with at
   most two decimals.
@@ -56,7 +51,8 @@
 - In the samples, a run of spaces or tabs is one space. Any line that looks blank ends a paragraph,
   and invisible characters around a heading are ignored.
 - A line that fits exactly fits. A word that's wider than its column gets a line of its own.
-- Each column of a heading counts as a sample.
+- Each column of a heading counts as a sample. In a headline, a saved one counts if a paragraph that
+  wasn't left out moves.
 - Ligatures that change side by side in a word are blamed together.
 - A font is known by its name, ignoring case and how accents were typed. A name with no releases is
   refused except by `ship --first`, so that a typing mistake can't pass as a new font. A first
@@ -64,7 +60,7 @@
 - A version is a label that can be shipped once. Releases are ordered by when they were shipped, so
   enter a back catalogue from oldest to newest.
 - An unreadable, missing or stray file among a font's releases stops any command that needs them.
-  So does another font's release, a version that's there twice, or a saved ligature whose character
-  has no width.
+  So does another font's release, a version that's there twice, a saved ligature whose character has
+  no width, or saved samples that no build could have had, such as a column of zero or an empty list.
 - A link that leads out of a build's folder, or out of the archive, is refused.
 - If two runs ship the same font at once, the one that's overtaken saves nothing and says so.
