@@ -19,6 +19,9 @@ None.
 8. If a paragraph that I've ever shipped with a font breaks differently in the build than in some
    release, the build is breaking from that release, whatever its own samples now say.
 9. Leaving out a repeated paragraph never changes a verdict or a warning.
+10. A range's verdict, and the columns said to move, are exactly what I'd get by writing out each of
+    its columns, even if the em has changed.
+11. A range's summary names only changes that really happened.
 
 ## Other rules
 - A respacing that moves no sample is a fix, and a new ligature of old characters that moves none is
@@ -51,8 +54,15 @@ None.
 - In the samples, a run of spaces or tabs is one space. Any line that looks blank ends a paragraph,
   and invisible characters around a heading are ignored.
 - A line that fits exactly fits. A word that's wider than its column gets a line of its own.
-- Each column of a heading counts as a sample. In a headline, a saved one counts if a paragraph that
-  wasn't left out moves.
+- Each column of a heading counts as a sample, and so does each range. In a headline, a saved one
+  counts if a paragraph that wasn't left out moves.
+- A range's ends are lengths in the same unit, the first less than the second, with no spaces.
+  Anything else, or a range as a size, is refused like a bad length.
+- In a summary, the change with the highest count comes first, and ties go by the line's text, in
+  code point order. Changes that are blamed together get a line each.
+- "The same lines move" is said of a range only if the same columns move too, even beyond the five
+  stretches that are printed, with the same changes and counts.
+- Neither time nor the archive grows with the mere number of columns in a range.
 - Ligatures that change side by side in a word are blamed together.
 - A font is known by its name, ignoring case and how accents were typed. A name with no releases is
   refused except by `ship --first`, so that a typing mistake can't pass as a new font. A first
@@ -61,6 +71,7 @@ None.
   enter a back catalogue from oldest to newest.
 - An unreadable, missing or stray file among a font's releases stops any command that needs them.
   So does another font's release, a version that's there twice, a saved ligature whose character has
-  no width, or saved samples that no build could have had, such as a column of zero or an empty list.
+  no width, or saved samples that no build could have had, such as a column of zero, a range that
+  runs backwards or an empty list.
 - A link that leads out of a build's folder, or out of the archive, is refused.
 - If two runs ship the same font at once, the one that's overtaken saves nothing and says so.
