@@ -1,0 +1,25 @@
+// Sets of columns. A range can have a hundred million, so neighbours are kept together.
+
+// The columns from `first` to `last`, both included. They're in hundredths of their range's unit.
+pub data Stretch { first: Int, last: Int }
+
+pub fn Stretch.size(self) -> Int { @last - @first + 1 }
+
+// The stretches are in order, narrowest first, and each is as long as it can be.
+pub type Columns { pub readonly stretches: List<Stretch> = [] }
+
+pub fn Columns.new() -> Columns { Columns {} }
+
+pub fn Columns.count(self) -> Int { @stretches.sum(stretch => stretch.size()) }
+
+// Stretches may overlap, but have to be added in the order of their first columns.
+pub fn Columns.add(edit self, stretch: Stretch) {
+  require stretch.first <= stretch.last
+  require if @stretches.last() is some(latest) { latest.first <= stretch.first }
+
+  if edit @stretches.last() is some(latest) and stretch.first <= latest.last + 1 {
+    latest.last = max(latest.last, stretch.last)
+  } else {
+    @stretches.push(stretch)
+  }
+}
