@@ -41,6 +41,13 @@ pub fn line_end(words: [Word], start: Int, room: Int) -> Int {
   end
 }
 
+// Returns the most room, up to `limit`, in which a filled line still can't take another word.
+pub fn most_room(words: [Word], line: Line, limit: Int) -> Int {
+  if line.end == words.size { return limit }
+  rest = words[line.start + 1..line.end + 1].sum(word => word.gap + word.width)
+  min(words[line.start].width + rest - 1, limit)
+}
+
 // The lines hold the first `count` words, each once and in order.
 pub spec fn covers(lines: [Line], count: Int) -> Bool {
   last = lines.last() else return count == 0

@@ -3,6 +3,7 @@ import json { Json }
 import unicode
 import ./font { UnitsPerEm }
 import ./rows { Mistake }
+import ./stretches { Stretch }
 
 // A step is the largest length that divides both a hundredth of a point and one of a millimetre.
 pub table Unit | steps_per_hundredth: Int {
@@ -20,6 +21,10 @@ pub Length is Shown {
   fn text(self) -> Text { "{@amount.text().without_trailing_zeros()}{@unit.name}" }
 }
 
+pub fn Unit.length(self, hundredths: Int) -> Length {
+  Length { amount: Hundredths.units(hundredths), unit: self }
+}
+
 fn Length.steps(self) -> Int { @amount.units * @unit.steps_per_hundredth }
 
 // Paragraphs count from 1 below each heading, and keep their numbers if others are left out.
@@ -29,11 +34,21 @@ pub data Sample {
   title: Text,
   size: Length,
   column: Length,
+  up_to: Amount? = none,  // A range has every hundredth of the column's unit, from there to this.
   paragraphs: List<Paragraph>,
   from_version: Text? = none,  // This is set as the sample is gathered from a release.
 }
 
 pub Sample is Json
+
+pub fn Sample.columns(self) -> Stretch {
+  Stretch { first: @column.amount.units, last: (@up_to else @column.amount).units }
+}
+
+// The sample as it would be if its heading gave just one of its columns.
+pub fn Sample.alone(self, column: Int) -> Sample {
+  Sample { ..self, column: @column.unit.length(column), up_to: none }
+}
 
 pub fn Sample.label(self) -> Text {
   origin = if @from_version is some(version) { " from {version}" } else { "" }
@@ -70,7 +85,16 @@ spec fn Sample.fits(self, units: Int, units_per_em: Int) -> Bool {
 pub fn Sample.room(self, units_per_em: UnitsPerEm) -> Int {
   claim every units: Int { (units <= result) == @fits(units, units_per_em) }
 
-  @column.steps() * units_per_em / @size.steps()
+  @room_in(@column.amount.units, units_per_em)
+}
+
+pub fn Sample.room_in(self, column: Int, units_per_em: UnitsPerEm) -> Int {
+  column * @column.unit.steps_per_hundredth * units_per_em / @size.steps()
+}
+
+// Returns the widest column that has no more than this room.
+pub fn Sample.widest_with(self, room: Int, units_per_em: UnitsPerEm) -> Int {
+  ((room + 1) * @size.steps() - 1) / (@column.unit.steps_per_hundredth * units_per_em)
 }
 
 // A heading, and the text below it.
