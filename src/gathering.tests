@@ -43,6 +43,23 @@ test "a repeat has the same words, size and column, however they're written" {
   expect gathered(["== Own | {other}"], own).size == 2
 }
 
+test "a paragraph in a range only repeats one in a range with the same unit and ends" {
+  own = "== Own | 72pt | 72pt..144pt 216pt\na b"
+  expect gathered(["== A | 25.4mm | 72.0pt..144.00pt\na b\n\nc"], own)[2..]
+    == [`"A" from 1, 25.4mm in 72pt..144pt, 2: c`]
+  other = each(
+    "72pt | 25.4mm..50.8mm",
+    "72pt | 72mm..144mm",
+    "72pt | 72pt..143.99pt",
+    "72pt | 72.01pt..144pt",
+    "36pt | 72pt..144pt",
+    "72pt | 72pt",
+    "72pt | 144pt",
+    "72pt | 216pt..217pt",
+  )
+  expect gathered(["== Own | {other}\na b"], own).size == 3
+}
+
 table Measure | text: Str | points: Int {
   inch        | "72pt"    | 72
   metric_inch | "25.4mm"  | 72

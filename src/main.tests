@@ -226,6 +226,9 @@ test "saved samples that no build could have had are refused" with scenarios {
       (`"Test"`, `"Te|st"`),
       (`"number":1`, `"number":2`),
       (`"title"`, `"from_version":"0","title"`),
+      (`"paragraphs"`, `"up_to":7.00,"paragraphs"`),
+      (`"paragraphs"`, `"up_to":6.99,"paragraphs"`),
+      (`"paragraphs"`, `"up_to":null,"paragraphs"`),
     )
     edit_saved_samples(from, to)
     for command in ["check 1.1", "notes 1.1", "ship 1.1", "history säntis", "list"] {
@@ -244,6 +247,8 @@ test "a saved length that no build could have had is refused, and so are null sa
       ("7.00", "1000000.01"),
       (`"pt"`, `"in"`),
       (saved_samples, "null"),
+      (`"paragraphs"`, `"up_to":1000000.01,"paragraphs"`),
+      (`"paragraphs"`, `"up_to":7.001,"paragraphs"`),
     )
     edit_saved_samples(from, to)
     outcome = run_command("ship 1.1")
@@ -521,6 +526,59 @@ test "a release that was saved without samples has none, and is never rewritten"
     expect run_command("ship 2.0 --breaking").exit_code == 0
     expect run_command("notes 1.1").stdout.contains("updating from 1.0.")
     expect read_file("releases/alp/0001.json") == saved
+  })
+}
+
+const tight_range = "== Tight | 10pt | 20pt..40pt\nTa Ta Ta\n"
+
+test "a range is saved as its ends, and later builds are set in it" with scenarios {
+  scenarios.run(main, autostart: false, () => {
+    write_alp("1.0", -100, tight_range)
+    write_alp("1.1", -20, "== Plain | 10pt | 30pt\nTa Ta Ta\n")
+    write_alp("1.2", -20, plain)
+    expect run_command("ship 1.0 --first") == CommandResult {
+      stdout: "Alp 1.0: the first release\n\nIt has 4 characters and 0 ligatures.\n",
+    }
+
+    // Later versions of the program have to read this too.
+    expect saved_text("releases/alp/0001.json")
+      .contains(`"column":{"amount":20.00,"unit":"pt"},"up_to":40.00,"paragraphs"`)
+    expect run_command("ship 1.1") == CommandResult {
+      exit_code: 1,
+      stderr: "reflow: Alp 1.1 is a breaking change. To ship it anyway, add --breaking\n",
+    }
+
+    expect run_command("ship 1.1 --breaking").exit_code == 0
+    expect run_command("notes 1.2").stdout.contains("may reflow if you're updating from 1.0.\n")
+    expect run_command("check 1.2").stdout.contains(
+      "From 1.0 it's a breaking change: it respaces 1 pair, and reflows 1 sample.\n"
+        + "  \"Tight\" from 1.0, 10pt in 20pt..40pt, moves in 400 of 2,001 columns\n"
+        + "    at 22.5pt..24.09pt, 35pt..37.39pt\n"
+    )
+  })
+}
+
+test "a range that doesn't move prints nothing, and a bad one is refused" with scenarios {
+  scenarios.run(main, autostart: false, () => {
+    write_alp("1.0", -100, plain)
+    write_alp("1.1", -20, "== Near | 10pt | 20pt..22.49pt 24.1pt..34.99pt\nTa Ta Ta\n")
+    expect run_command("ship 1.0 --first").exit_code == 0
+    expected = """
+      Alp 1.1 is a fix: it respaces 1 pair, and reflows no sample.
+
+      Changes since 1.0
+        spacing of T before a: -100 → -20
+
+      Samples, compared with 1.0
+        No line break moves.
+
+      """
+    expect run_command("check 1.1") == CommandResult { stdout: expected }
+    write_alp("1.1", -20, "== Mixed | 10pt | 60mm..400pt\nTa Ta Ta\n")
+    expect run_command("check 1.1") == refused(
+      `samples.txt:1: "60mm..400pt" isn't a length from 0.01 to 1000000, such as 9.5pt or 60mm, `
+        + "or a range of them in one unit, narrowest first, such as 60mm..120mm"
+    )
   })
 }
 

@@ -3,11 +3,14 @@
 // again there.
 import ./font { UnitsPerEm }
 import ./lines { Line, Word }
-import ./samples { Sample }
+import ./samples { Sample, Unit }
 import ./setter { Setter }
 import ./stretches { Columns, Stretch }
 
-pub fn moving_columns(was: Setter, now: Setter, sample: Sample) -> Columns {
+pub data Summary { label: Text, unit: Unit, tried: Stretch, moving: Columns }
+
+// Returns none if no column moves.
+pub fn summarize(was: Setter, now: Setter, sample: Sample) -> Summary? {
   proved require was.is_paired_with(now)
 
   paragraphs = sample.paragraphs.map(paragraph => Measured {
@@ -28,7 +31,8 @@ pub fn moving_columns(was: Setter, now: Setter, sample: Sample) -> Columns {
     }
   }
 
-  moving
+  if moving.stretches.is_empty() { return none }
+  Summary { label: sample.label(), unit: sample.column.unit, tried: sample.columns(), moving }
 }
 
 type Range { sample: read Sample, old_em: UnitsPerEm, new_em: UnitsPerEm }

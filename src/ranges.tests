@@ -4,12 +4,11 @@ import ./moves
 import ./samples { Unit }
 
 fn range_of(size: Str, unit: Unit, columns: Stretch, text: Str) -> Sample {
-  narrowest = samples.read("== Test | {size} | {unit.length(columns.first)}\n{text}")[0]
-  Sample { ..narrowest, up_to: unit.length(columns.last).amount }
+  samples.read("== Test | {size} | {unit.spell(columns)}\n{text}")[0]
 }
 
 fn moving_in(was: Font, now: Font, sample: Sample) -> Columns {
-  moving_columns(Setter(was, now), Setter(now, was), sample)
+  summarize(Setter(was, now), Setter(now, was), sample)?.moving else Columns()
 }
 
 test "a hundred million columns are searched to the hundredth" {
@@ -41,7 +40,7 @@ table Size | text: Str {
 }
 
 type First = Int where 1 <= it <= 60
-type Extent = Int where 1 <= it <= 120
+type Spread = Int where 1 <= it <= 120
 
 data Trial {
   history: List<Edit>,
@@ -50,18 +49,18 @@ data Trial {
   size: Size,
   unit: Unit,
   first: First,
-  extent: Extent,
+  spread: Spread,
 }
 
 fn Trial.sample(self) -> Sample {
   text = "a fi affia i ffi fia fa f\n\n{@more_words.map(word => word.name)[..].join(" ")}\n\ni"
-  range_of(@size.text, @unit, Stretch { first: @first, last: @first + @extent }, text)
+  range_of(@size.text, @unit, Stretch { first: @first, last: @first + @spread }, text)
 }
 
 // Each column is read from a heading of its own.
 fn Trial.written_out(self) -> List<Sample> {
   text = @sample().paragraphs.map(paragraph => paragraph.words.join(" ")).join("\n\n")
-  columns = List.filled_by(@extent + 1, at => "{@unit.length(@first + at)}").join(" ")
+  columns = List.filled_by(@spread + 1, at => "{@unit.length(@first + at)}").join(" ")
   samples.read("== Test | {@size.text} | {columns}\n{text}")
 }
 

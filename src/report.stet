@@ -3,6 +3,7 @@ import ./causes { Cause }
 import ./changes { Counts }
 import ./glyphs
 import ./moves { Reflow, Shift }
+import ./ranges { Summary }
 import ./verdicts { Comparison, Review }
 import ./wording { section }
 
@@ -61,12 +62,25 @@ fn traces(comparison: Comparison) -> List<Text> {
   if comparison.moved.is_empty() { return ["No line break moves."] }
   var lines = List<Text>()
   for sample in comparison.moved {
+    if sample.summary is some(summary) { lines += describe_range(summary) }
     for reflow in sample.reflows {
       lines += section("{sample.label}, paragraph {reflow.paragraph}", describe_reflow(reflow))
     }
   }
 
   lines[1..]
+}
+
+const most_stretches = 5
+
+fn describe_range(summary: Summary) -> List<Text> {
+  Summary { label, unit, tried, moving } = summary
+  shown = moving.stretches.first_items(most_stretches)
+  var places = "at {shown.map(stretch => unit.spell(stretch)).join(", ")}"
+  more = moving.stretches.size - shown.size
+  if more > 0 { places += " and {more.with_commas()} more" }
+  share = "{moving.count().with_commas()} of {tried.size().with_noun("column")}"
+  section("{label}, moves in {share}", [places])
 }
 
 fn describe_reflow(reflow: Reflow) -> List<Text> {

@@ -25,6 +25,11 @@ pub fn Unit.length(self, hundredths: Int) -> Length {
   Length { amount: Hundredths.units(hundredths), unit: self }
 }
 
+pub fn Unit.spell(self, columns: Stretch) -> Text {
+  if columns.first == columns.last { return "{@length(columns.first)}" }
+  "{@length(columns.first)}..{@length(columns.last)}"
+}
+
 fn Length.steps(self) -> Int { @amount.units * @unit.steps_per_hundredth }
 
 // Paragraphs count from 1 below each heading, and keep their numbers if others are left out.
@@ -34,15 +39,20 @@ pub data Sample {
   title: Text,
   size: Length,
   column: Length,
-  up_to: Amount? = none,  // A range has every hundredth of the column's unit, from there to this.
+  // A range has every hundredth of the column's unit, from there to this. It's optional twice so
+  // that a null in the archive is found to be damage, and isn't taken for a single column.
+  up_to: Amount?? = none,
   paragraphs: List<Paragraph>,
   from_version: Text? = none,  // This is set as the sample is gathered from a release.
 }
 
 pub Sample is Json
 
+pub fn Sample.is_range(self) -> Bool { @up_to is not none }
+
 pub fn Sample.columns(self) -> Stretch {
-  Stretch { first: @column.amount.units, last: (@up_to else @column.amount).units }
+  first = @column.amount.units
+  Stretch { first, last: if @up_to is some(some(widest)) { widest.units } else { first } }
 }
 
 // The sample as it would be if its heading gave just one of its columns.
@@ -52,14 +62,25 @@ pub fn Sample.alone(self, column: Int) -> Sample {
 
 pub fn Sample.label(self) -> Text {
   origin = if @from_version is some(version) { " from {version}" } else { "" }
-  "\"{@title}\"{origin}, {@size} in {@column}"
+  "\"{@title}\"{origin}, {@size} in {@spell_columns()}"
 }
 
-// All that a paragraph's breaks depend on, apart from the font. The lengths are in steps.
-pub data Setting { size: Int, column: Int, words: List<Text> }
+fn Sample.spell_columns(self) -> Text { @column.unit.spell(@columns()) }
+
+// A range has other columns in another unit, even if its ends are as long.
+pub type Measure = column(steps: Int) | range(Unit, Stretch)
+
+// All that a paragraph's breaks depend on, apart from the font. The size is in steps.
+pub data Setting { size: Int, measure: Measure, words: List<Text> }
 
 pub fn Sample.setting_of(self, paragraph: Paragraph) -> Setting {
-  Setting { size: @size.steps(), column: @column.steps(), words: paragraph.words }
+  measure: Measure = if @is_range() {
+    :range(@column.unit, @columns())
+  } else {
+    :column(@column.steps())
+  }
+
+  Setting { size: @size.steps(), measure, words: paragraph.words }
 }
 
 pub spec fn Sample.has_setting(self, setting: Setting) -> Bool {
@@ -102,13 +123,13 @@ type Section {
   line: Int,
   title: Text,
   size: Length,
-  columns: List<Length>,
+  columns: List<(Length, Amount??)>,
   paragraphs: List<Paragraph> = [],
 }
 
 const heading_form = "a heading such as \"== Title | 10pt | 60mm 85mm\""
 
-// Returns a sample for each column of each heading.
+// Returns a sample for each column or range of each heading.
 pub fn read(text: Str) -> List<Sample> {
   claim if succeeds {
     every sample in result {
@@ -141,7 +162,9 @@ pub fn read(text: Str) -> List<Sample> {
   for section in sections {
     Section { line, title, size, columns, paragraphs } = section
     if paragraphs.is_empty() { fail mistake(line, "this sample has no text") }
-    for column in columns { samples.push(Sample { title, size, column, paragraphs }) }
+    for (column, up_to) in columns {
+      samples.push(Sample { title, size, column, up_to, paragraphs })
+    }
   }
 
   samples
@@ -151,7 +174,7 @@ pub fn read(text: Str) -> List<Sample> {
 pub fn could_be_supplied(samples: [Sample]) -> Bool {
   var text = ""
   for sample in samples {
-    text.add("== {sample.title} | {sample.size} | {sample.column}\n")
+    text.add("== {sample.title} | {sample.size} | {sample.spell_columns()}\n")
     for paragraph in sample.paragraphs { text.add("{paragraph.words.join(" ")}\n\n") }
   }
 
@@ -172,11 +195,30 @@ fn read_heading(line: Int, heading: Str) -> Section {
     line,
     title: title.words().list().join(" "),
     size: read_length(line, size.trim()),
-    columns: columns.words().list().map(word => read_length(line, word)),
+    columns: columns.words().list().map(word => read_columns(line, word)),
   }
 }
 
+const length_form = "a length from 0.01 to 1000000, such as 9.5pt or 60mm"
+const range_form = "a range of them in one unit, narrowest first, such as 60mm..120mm"
+
+fn read_columns(line: Int, word: Str) -> (Length, Amount??) {
+  (from, some(to)) = word.cut_text("..") else return (read_length(line, word), none)
+  if parse_length(from) is some(first)
+      and parse_length(to) is some(last)
+      and first.unit == last.unit
+      and first.amount < last.amount {
+    return (first, some(some(last.amount)))
+  }
+
+  fail mistake(line, "\"{word}\" isn't {length_form}, or {range_form}")
+}
+
 fn read_length(line: Int, word: Str) -> Length {
+  parse_length(word) else fail mistake(line, "\"{word}\" isn't {length_form}")
+}
+
+fn parse_length(word: Str) -> Length? {
   for unit in Unit.all {
     number = word.strip_suffix(unit.name) else continue
     if Hundredths.read(number) is some(exact) and Amount.of(exact) is some(amount) {
@@ -184,7 +226,7 @@ fn read_length(line: Int, word: Str) -> Length {
     }
   }
 
-  fail mistake(line, "\"{word}\" isn't a length from 0.01 to 1000000, such as 9.5pt or 60mm")
+  none
 }
 
 fn mistake(line: Int?, message: Str) -> Mistake { Mistake { file: :samples, line, message } }

@@ -47,6 +47,38 @@ test "mistakes in the samples" {
     == "1: \"{length}\" isn't a length from 0.01 to 1000000, such as 9.5pt or 60mm"
 }
 
+test "a range is one sample, among the heading's columns" {
+  samples = read("== A | 10pt | 45mm 60.50mm..120mm 0.01pt..1000000pt\na")
+  expect samples.map(sample => sample.label())
+    == [`"A", 10pt in 45mm`, `"A", 10pt in 60.5mm..120mm`, `"A", 10pt in 0.01pt..1000000pt`]
+  expect samples.map(sample => sample.columns().size()) == [1, 5951, 100_000_000]
+}
+
+test "a bad range is refused like a bad length" {
+  no_length = "isn't a length from 0.01 to 1000000, such as 9.5pt or 60mm"
+  range = each(
+    "60mm..400pt",
+    "2pt..1pt",
+    "1pt..1.0pt",
+    "1..2pt",
+    "1pt..2",
+    "0pt..1pt",
+    "1pt..1000001pt",
+    "1pt..2.001pt",
+    "1pt..",
+    "..2pt",
+    "..",
+    "1pt..2pt..3pt",
+    "1pt...2pt",
+  )
+  expect mistake_in("== A | 1pt | {range}\na")
+    == "1: \"{range}\" {no_length}, "
+      + "or a range of them in one unit, narrowest first, such as 60mm..120mm"
+  expect mistake_in("== A | 1pt..2pt | 3pt\na") == "1: \"1pt..2pt\" {no_length}"
+  expect mistake_in("== A | 1pt | {each("1pt .. 2pt", "1pt.. 2pt", "1pt ..2pt")}\na")
+    .contains(no_length)
+}
+
 // Joined in any order, these make odd titles, lines that nearly look blank and near-headings.
 table Piece | text: Str {
   letter    | "a"
@@ -62,7 +94,7 @@ table Piece | text: Str {
   no_break  | "\u{a0}"
   soft      | "\u{ad}"
   mark      | "\u{feff}"
-  heading   | "\n== B | 1000000mm | 0.01pt 100.50mm\nb"
+  heading   | "\n== B | 1000000mm | 0.01pt 100.50mm 0.01mm..0.02mm\nb"
 }
 
 // Otherwise a release could be shipped, and then be refused as damage for good.

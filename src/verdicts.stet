@@ -6,6 +6,7 @@ import ./font { Font }
 import ./gathering
 import ./glyphs { Glyph }
 import ./moves { Reflow }
+import ./ranges { Summary }
 import ./samples { Sample, Setting }
 import ./setter { Setter }
 
@@ -25,7 +26,8 @@ pub fn Release.saved_samples(self) -> [Sample] {
   if @samples is some(saved) { saved } else { [] }
 }
 
-pub data MovedSample { label: Text, reflows: List<Reflow> }
+// A range has a summary, and then the label and the reflows are its narrowest moving column's.
+pub data MovedSample { summary: Summary?, label: Text, reflows: List<Reflow> }
 
 // What the build means for a customer who has one release.
 pub data Comparison {
@@ -281,11 +283,24 @@ fn moved_samples(was: Font, now: Font, samples: [Sample]) -> List<MovedSample> {
   new_setter = Setter.new(now, was)
   var moved = List<MovedSample>()
   for sample in samples {
-    reflows = moves.find(old_setter, new_setter, sample)
-    if not reflows.is_empty() { moved.push(MovedSample { label: sample.label(), reflows }) }
+    if moved_sample(old_setter, new_setter, sample) is some(listed) { moved.push(listed) }
   }
 
   moved
+}
+
+fn moved_sample(was: Setter, now: Setter, sample: Sample) -> MovedSample? {
+  proved require was.is_paired_with(now)
+
+  if not sample.is_range() {
+    reflows = moves.find(was, now, sample)
+    if reflows.is_empty() { return none }
+    return MovedSample { summary: none, label: sample.label(), reflows }
+  }
+
+  summary = try ranges.summarize(was, now, sample)
+  narrowest = sample.alone(summary.moving.stretches[0].first)
+  MovedSample { summary, label: narrowest.label(), reflows: moves.find(was, now, narrowest) }
 }
 
 fn classify(found: [Change], has_moved: Bool) -> Verdict {
