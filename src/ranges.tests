@@ -1,5 +1,5 @@
 import ./font { Font }
-import ./sketches { Edit, SampleWord, Sketch, font_of }
+import ./sketches { Edit, Mark, SampleWord, Sketch, SmallSpacing, SmallWidth, font_of }
 import ./moves
 import ./samples { Unit }
 
@@ -76,4 +76,52 @@ test "a range moves in just the columns that would if they were written out" (tr
     == trial.written_out()
       .filter(sample => not moves.find(Setter(was, now), Setter(now, was), sample).is_empty())
       .map(sample => sample.column.amount.units)
+}
+
+// Ligatures come and go beside each other and beside spaces, which are spaced against them.
+data Shapes { widths: [SmallWidth?; 4], spacings: [(Mark, SmallSpacing, SmallSpacing); 3] }
+
+fn Shapes.edits(self) -> List<Edit> {
+  var edits = List<Edit>()
+  for at, mark in [Mark.ff, Mark.ffi, Mark.fi, Mark.ia] {
+    edits.push(if @widths[at] is some(width) { :set_width(mark, width) } else { :remove(mark) })
+  }
+
+  for (mark, before, after) in @spacings {
+    edits += [:space_pair(:space, mark, before), :space_pair(mark, :space, after)]
+  }
+
+  edits
+}
+
+// The changes that the sample's trace names, other than as working against a move.
+fn named_in(was: Font, now: Font, sample: Sample) -> Set<Change> {
+  var named = Set<Change>()
+  for reflow in moves.find(Setter(was, now), Setter(now, was), sample) {
+    for shift in reflow.now.filter_map(line => line.shift) {
+      for cause in shift.causes {
+        if (cause.units > 0) == (shift.new_excess > 0) { named.extend(cause.changes) }
+      }
+    }
+  }
+
+  named
+}
+
+test "a change is counted in just the columns whose own traces would blame it" (
+  trial: Trial,
+  shapes: [Shapes; 2],
+) {
+  sketch = Sketch {}.edited(trial.history)
+  was = sketch.edited(shapes[0].edits()).font()
+  now = sketch.edited(shapes[each(0, 1)].edits() + trial.edits).font()
+  var expected = Map<Change, Int>()
+  for sample in trial.written_out() {
+    for change in named_in(was, now, sample) {
+      if change is not :units_per_em(_, _) { expected.increment(change) }
+    }
+  }
+
+  expect (summarize(Setter(was, now), Setter(now, was), trial.sample())?.blamed else Map())
+    == expected
 }

@@ -74,13 +74,16 @@ fn traces(comparison: Comparison) -> List<Text> {
 const most_stretches = 5
 
 fn describe_range(summary: Summary) -> List<Text> {
-  Summary { label, unit, tried, moving } = summary
+  Summary { label, unit, tried, moving, blamed } = summary
   shown = moving.stretches.first_items(most_stretches)
   var places = "at {shown.map(stretch => unit.spell(stretch)).join(", ")}"
   more = moving.stretches.size - shown.size
   if more > 0 { places += " and {more.with_commas()} more" }
   share = "{moving.count().with_commas()} of {tried.size().with_noun("column")}"
-  section("{label}, moves in {share}", [places])
+  ranked = blamed
+    .map((change, count) => (-count, "{wording.describe(change)}, in {count.with_noun("column")}"))
+    .sorted()
+  section("{label}, moves in {share}", [places] + ranked.map(((_, line)) => line))
 }
 
 fn describe_reflow(reflow: Reflow) -> List<Text> {

@@ -23,3 +23,14 @@ pub fn Columns.add(edit self, stretch: Stretch) {
     @stretches.push(stretch)
   }
 }
+
+// Counts columns as `Columns` does, without keeping them.
+pub type Counter { pub readonly count: Int = 0, widest: Int = 0 }
+
+pub fn Counter.new() -> Counter { Counter {} }
+
+pub fn Counter.add(edit self, stretch: Stretch) {
+  if stretch.last <= @widest { return }
+  @count += stretch.last - max(@widest, stretch.first - 1)
+  @widest = stretch.last
+}

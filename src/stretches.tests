@@ -14,11 +14,13 @@ type Extra = Int where 0 <= it <= 5
 
 test "each column that's added is counted once" (drawn: List<(Place, Extra)>) {
   ends = drawn.map(((first, extra)) => (Int(first), first + extra)).sorted()
-  var plain = Set<Int>()
+  var plain = Set<Int>(), counter = Counter()
   for (first, last) in ends {
+    counter.add(Stretch { first, last })
     for column in first..=last { plain.add(column) }
   }
 
+  expect counter.count == plain.size
   expect joined(ends).count() == plain.size
   expect joined(ends).stretches.size == plain.count(column => not plain.has(column - 1))
 }
