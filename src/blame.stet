@@ -7,7 +7,7 @@ import ./causes
 import ./changes { Change }
 import ./samples { Sample }
 import ./setter { Setter }
-import ./stretches { Counter, Stretch }
+import ./stretches { Columns, Counter, Stretch }
 
 // A line of the build that the old font would end elsewhere. `last` is the first word that fits on
 // it in only one of the fonts, and is pushed if that's the old one.
@@ -16,8 +16,15 @@ pub data Slip { start: Int, last: Int, is_pushed: Bool }
 // `cause` is a position among a Blame's causes.
 data Share { cause: Int, units: Int }
 
-// What a word adds to the causes of a line, if it starts the line and if it follows another word.
-data Shares { leading: List<Share>, following: List<Share> }
+// What some text adds to the causes of a line, and to the units that its stand-ins were rescaled
+// by.
+data Part { shares: List<Share> = [], rescaled: Int = 0 }
+
+// A word's part if it starts the line, and if it follows another word.
+data WordParts { leading: Part, following: Part }
+
+// All that the em's share of a slip depends on, apart from the column.
+data Rescaling { units: Int, is_pushed: Bool }
 
 // `changes` are positions among a Blame's counters. `units` is 0, except while a line is added up.
 data Total { changes: List<Int>, units: Int = 0 }
@@ -26,9 +33,10 @@ pub type Blame {
   was: read Setter,
   now: read Setter,
   sample: read Sample,
-  paragraphs: Map<Int, List<Shares>> = Map(),  // This has only those that have moved.
+  paragraphs: Map<Int, List<WordParts>> = Map(),  // This has only those that have moved.
   causes: Map<List<Change>, Total> = Map(),
   counters: Map<Change, Counter> = Map(),
+  rescalings: Map<Rescaling, Columns> = Map(),  // This is empty unless the em has changed.
 }
   claim @was.is_paired_with(@now)
 
@@ -41,19 +49,25 @@ pub fn Blame.new(was: Setter, now: Setter, sample: Sample) -> Blame {
 // Stretches have to be added in the order of their first columns.
 pub fn Blame.add(edit self, paragraph: Int, slip: Slip, columns: Stretch) {
   if not @paragraphs.has(paragraph) {
-    shares = @share_out(@sample.paragraphs[paragraph].words)
-    @paragraphs[paragraph] = shares
+    parts = @word_parts(@sample.paragraphs[paragraph].words)
+    @paragraphs[paragraph] = parts
   }
 
   words = @paragraphs[paragraph][slip.start..slip.last + 1]
+  var rescaling = Rescaling { units: 0, is_pushed: slip.is_pushed }
   for at, word in words {
-    for share in word.in_place(at) { @causes.value_at(share.cause).units += share.units }
+    rescaling.units += word.in_place(at).rescaled
+    for share in word.in_place(at).shares { @causes.value_at(share.cause).units += share.units }
+  }
+
+  if @was.font.units_per_em != @now.font.units_per_em {
+    @rescalings.get_or_insert(rescaling, Columns()).add(columns)
   }
 
   for at, word in words {
-    for share in word.in_place(at) {
+    for share in word.in_place(at).shares {
       edit total = @causes.value_at(share.cause)
-      if slip.is_helped_by(total.units) {
+      if helps(total.units, slip.is_pushed) {
         for change in total.changes { @counters.value_at(change).add(columns) }
       }
 
@@ -68,36 +82,71 @@ pub fn Blame.counts(self) -> Map<Change, Int> {
     if counter.count > 0 { counts[change] = counter.count }
   }
 
+  em_count = @em_count()
+  if em_count > 0 {
+    counts[:units_per_em(@was.font.units_per_em, @now.font.units_per_em)] = em_count
+  }
+
   counts
 }
 
-fn Slip.is_helped_by(self, units: Int) -> Bool {
-  if @is_pushed { units > 0 } else { units < 0 }
+fn helps(units: Int, is_pushed: Bool) -> Bool {
+  if is_pushed { units > 0 } else { units < 0 }
 }
 
-fn Shares.in_place(self, at: Int) -> [Share] {
+fn Blame.em_count(self) -> Int {
+  var blamed = List<Stretch>()
+  for rescaling, columns in @rescalings {
+    for stretch in columns.stretches { @find_em_columns(rescaling, stretch, edit blamed) }
+  }
+
+  blamed.sort_by_int(stretch => stretch.first)
+  var counter = Counter()
+  for stretch in blamed { counter.add(stretch) }
+  counter.count
+}
+
+// The em's share of a slip is the room that was lost, and the rescaling. Each font's room is
+// rounded down, so that can change sign many times in a stretch, which is halved until the sign is
+// certain.
+fn Blame.find_em_columns(self, rescaling: Rescaling, columns: Stretch, edit blamed: List<Stretch>) {
+  Stretch { first, last } = columns
+  (old_em, new_em) = (@was.font.units_per_em, @now.font.units_per_em)
+  least = @sample.room_in(first, old_em) - @sample.room_in(last, new_em) + rescaling.units
+  most = @sample.room_in(last, old_em) - @sample.room_in(first, new_em) + rescaling.units
+  if helps(least, rescaling.is_pushed) != helps(most, rescaling.is_pushed) {
+    middle = (first + last) / 2
+    @find_em_columns(rescaling, Stretch { first, last: middle }, edit blamed)
+    @find_em_columns(rescaling, Stretch { first: middle + 1, last }, edit blamed)
+  } else if helps(least, rescaling.is_pushed) {
+    blamed.push(columns)
+  }
+}
+
+fn WordParts.in_place(self, at: Int) -> read Part {
   if at == 0 { @leading } else { @following }
 }
 
-fn Blame.share_out(edit self, words: [Text]) -> List<Shares> {
-  var shares = List<Shares>()
+fn Blame.word_parts(edit self, words: [Text]) -> List<WordParts> {
+  var parts = List<WordParts>()
   for at in 0..words.size {
-    leading = @shares_of(words[at..at + 1])
-    following = if shares.last() is some(before) {
-      without(@shares_of(words[at - 1..at + 1]), before.leading)
+    leading = @part_of(words[at..at + 1])
+    following = if parts.last() is some(before) {
+      @part_of(words[at - 1..at + 1]).without(before.leading)
     } else {
-      []
+      Part {}
     }
 
-    shares.push(Shares { leading, following })
+    parts.push(WordParts { leading, following })
   }
 
-  shares
+  parts
 }
 
-fn Blame.shares_of(edit self, words: [Text]) -> List<Share> {
+fn Blame.part_of(edit self, words: [Text]) -> Part {
+  explanation = causes.explain(@was, @now, words)
   var shares = List<Share>()
-  for cause in causes.explain(@was, @now, words).causes {
+  for cause in explanation.causes {
     var changes = List<Int>()
     for change in cause.changes {
       changes.push(@counters.position_or_insert(change, Counter()))
@@ -107,11 +156,14 @@ fn Blame.shares_of(edit self, words: [Text]) -> List<Share> {
     shares.push(Share { cause: position, units: cause.units })
   }
 
-  shares
+  Part { shares, rescaled: explanation.rescaled }
 }
 
-fn without(whole: [Share], part: [Share]) -> List<Share> {
-  var rest = Map.of(whole, share => (share.cause, share.units))
-  for share in part { rest.get_or_insert(share.cause, 0) -= share.units }
-  rest.map((cause, units) => Share { cause, units }).filter(share => share.units != 0)
+fn Part.without(self, other: Part) -> Part {
+  var rest = Map.of(@shares, share => (share.cause, share.units))
+  for share in other.shares { rest.get_or_insert(share.cause, 0) -= share.units }
+  Part {
+    shares: rest.map((cause, units) => Share { cause, units }).filter(share => share.units != 0),
+    rescaled: @rescaled - other.rescaled,
+  }
 }

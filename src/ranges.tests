@@ -108,6 +108,16 @@ fn named_in(was: Font, now: Font, sample: Sample) -> Set<Change> {
   named
 }
 
+fn expect_blame_as_written_out(was: Font, now: Font, trial: Trial) {
+  var expected = Map<Change, Int>()
+  for sample in trial.written_out() {
+    for change in named_in(was, now, sample) { expected.increment(change) }
+  }
+
+  summary = summarize(Setter(was, now), Setter(now, was), trial.sample())
+  expect (summary?.blamed else Map()) == expected
+}
+
 test "a change is counted in just the columns whose own traces would blame it" (
   trial: Trial,
   shapes: [Shapes; 2],
@@ -115,13 +125,15 @@ test "a change is counted in just the columns whose own traces would blame it" (
   sketch = Sketch {}.edited(trial.history)
   was = sketch.edited(shapes[0].edits()).font()
   now = sketch.edited(shapes[each(0, 1)].edits() + trial.edits).font()
-  var expected = Map<Change, Int>()
-  for sample in trial.written_out() {
-    for change in named_in(was, now, sample) {
-      if change is not :units_per_em(_, _) { expected.increment(change) }
-    }
-  }
+  expect_blame_as_written_out(was, now, trial)
+}
 
-  expect (summarize(Setter(was, now), Setter(now, was), trial.sample())?.blamed else Map())
-    == expected
+// With ems this close, rounding decides whether the em has a share, and on which side. Without an
+// a, more of the text is stand-ins.
+test "so is a change of em, however small" (trial: Trial, lacks_a: Bool) {
+  (old_em, new_em) = each((16, 17), (18, 17), (32, 16))
+  was = Sketch { units_per_em: old_em }.edited(trial.history)
+  var now = Sketch { ..was, units_per_em: new_em }.edited(trial.edits)
+  if lacks_a { now = now.edited([:remove(:a)]) }
+  expect_blame_as_written_out(was.font(), now.font(), trial)
 }
