@@ -2,6 +2,7 @@ import ./reading { changes_in, lists_exactly, number_in, section_of }
 import ./sketches { Column, Edit, SampleWord, Sketch, font_of, sample_of }
 import ./verdicts { Release }
 import ./release_notes
+import ./samples
 
 test "each paragraph is shown with its own causes" {
   was = font_of("space 1; a 2; f 2; i 2", "f_f 3")
@@ -178,4 +179,57 @@ test "each release's stand-ins are the sample's characters that it or the build 
     named = section_of(lines, "Set as stand-ins, since {at} or this build lacks them")
     expect named.join("") == glyphs.spell_all(Set.of(lacking).keys().sorted())
   }
+}
+
+// The build has no spacing. Each release's is given, oldest first.
+fn report_on_range(kernings: [Str], samples_text: Str) -> List<Text> {
+  letters = "space 250; a 500; b 500; c 500"
+  var releases = List<Release>()
+  for at, kerning in kernings {
+    releases.push(Release { version: "{at + 1}", font: font_of(letters, kerning: kerning) })
+  }
+
+  write("3", verdicts.review(releases, font_of(letters), samples.read(samples_text)))
+}
+
+// The first paragraph gives the trace, and the five stretches that are printed.
+const long_range = "== A | 10pt | 1pt..200pt\naa aa aa aa aa aa aa\n\nbbc bbbbbbbbbbbbbbb\n\n"
+
+fn from_first(lines: [Text]) -> List<Text> {
+  heading = lines.first_where(line => line.starts_with("From 1 ")) else panic("it's compared")
+  section_of(lines, heading)
+}
+
+test "the same lines move in a range if the same columns do, for the same reasons" {
+  lines = report_on_range(["a a -1; b c -9; c a 5", "a a -1; b c -9"], long_range)
+  expect from_first(lines) == ["The same lines move as from 2, for the same reasons."]
+}
+
+test "a range is summed up again if the same columns move for another reason" {
+  lines = report_on_range(["a a -1; b c -9", "a a -1; c space -9"], long_range)
+  expect from_first(lines) == section_of(lines, "Samples, compared with 2")
+    .map(line => line.replace("c before space", "b before c"))
+}
+
+// In each release, another pair cancels the move in one of the last two paragraphs.
+test "a range is summed up again if other columns move, though they aren't printed" {
+  text = "{long_range}bbc ccccccccccccccccccc"
+  lines = report_on_range(["a a -1; b c -9; space c 9", "a a -1; b c -9; space b 9"], text)
+  expect from_first(lines) == section_of(lines, "Samples, compared with 2")
+}
+
+test "changes that are blamed together get a line each, and ties go by code point" {
+  was = font_of("space 1; B 2; a 2; ä 2; f 2; i 2", "f_f 3")
+  now = font_of("space 1; B 1; a 1; ä 1; f 2; i 2", "f_i 1")
+  sample = samples.read("== A | 1000pt | 1pt..20pt\nfffi äaB")
+  lines = write("2", verdicts.review([Release { version: "1", font: was }], now, sample))
+  expect section_of(lines, "Samples, compared with 1")[..7] == [
+    `"A", 1000pt in 1pt..20pt, moves in 500 of 1,901 columns`,
+    "  at 9pt..13.99pt",
+    "  new ligature f_i, in 500 columns",
+    "  removed ligature f_f, in 500 columns",
+    "  width of B: 2 → 1, in 500 columns",
+    "  width of a: 2 → 1, in 500 columns",
+    "  width of ä: 2 → 1, in 500 columns",
+  ]
 }
