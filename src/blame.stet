@@ -4,7 +4,7 @@
 // ligature joins a space, so what a word adds to a line's causes depends only on the word before
 // it. That's worked out once, and a line's causes are the sum of its words'.
 import ./causes
-import ./changes { Change }
+import ./changes { Change, happened }
 import ./samples { Sample }
 import ./setter { Setter }
 import ./stretches { Columns, Counter, Stretch }
@@ -30,8 +30,8 @@ data Rescaling { units: Int, is_pushed: Bool }
 data Total { changes: List<Int>, units: Int = 0 }
 
 pub type Blame {
-  was: read Setter,
-  now: read Setter,
+  pub readonly was: read Setter,
+  pub readonly now: read Setter,
   sample: read Sample,
   paragraphs: Map<Int, List<WordParts>> = Map(),  // This has only those that have moved.
   causes: Map<List<Change>, Total> = Map(),
@@ -39,6 +39,8 @@ pub type Blame {
   rescalings: Map<Rescaling, Columns> = Map(),  // This is empty unless the em has changed.
 }
   claim @was.is_paired_with(@now)
+  claim every change, _ in @counters { happened(change, @was.font, @now.font) }
+  claim @rescalings.is_empty() or @was.font.units_per_em != @now.font.units_per_em
 
 pub fn Blame.new(was: Setter, now: Setter, sample: Sample) -> Blame {
   proved require was.is_paired_with(now)
@@ -47,7 +49,13 @@ pub fn Blame.new(was: Setter, now: Setter, sample: Sample) -> Blame {
 }
 
 // Stretches have to be added in the order of their first columns.
-pub fn Blame.add(edit self, paragraph: Int, slip: Slip, columns: Stretch) {
+pub fn Blame.add(edit self, paragraph: Int, slips: [Slip], columns: Stretch) {
+  claim identical(@was, old @was) and identical(@now, old @now)
+
+  for slip in slips { @add_slip(paragraph, slip, columns) }
+}
+
+fn Blame.add_slip(edit self, paragraph: Int, slip: Slip, columns: Stretch) {
   if not @paragraphs.has(paragraph) {
     parts = @word_parts(@sample.paragraphs[paragraph].words)
     @paragraphs[paragraph] = parts
@@ -77,6 +85,8 @@ pub fn Blame.add(edit self, paragraph: Int, slip: Slip, columns: Stretch) {
 }
 
 pub fn Blame.counts(self) -> Map<Change, Int> {
+  claim every change, _ in result { happened(change, @was.font, @now.font) }
+
   var counts = Map<Change, Int>()
   for change, counter in @counters {
     if counter.count > 0 { counts[change] = counter.count }
@@ -95,6 +105,8 @@ fn helps(units: Int, is_pushed: Bool) -> Bool {
 }
 
 fn Blame.em_count(self) -> Int {
+  claim result == 0 or not @rescalings.is_empty()
+
   var blamed = List<Stretch>()
   for rescaling, columns in @rescalings {
     for stretch in columns.stretches { @find_em_columns(rescaling, stretch, edit blamed) }

@@ -43,9 +43,23 @@ pub fn line_end(words: [Word], start: Int, room: Int) -> Int {
 
 // Returns the most room, up to `limit`, in which a filled line still can't take another word.
 pub fn most_room(words: [Word], line: Line, limit: Int) -> Int {
+  require 0 <= line.start < line.end <= words.size
+  claim result
+    == if line.end == words.size {
+      limit
+    } else {
+      min(span(words, line.start, line.end) - 1, limit)
+    }
+
   if line.end == words.size { return limit }
-  rest = words[line.start + 1..line.end + 1].sum(word => word.gap + word.width)
-  min(words[line.start].width + rest - 1, limit)
+  var width = words[line.start].width
+  for at in line.start + 1..line.end + 1 {
+    invariant width == span(words, line.start, at - 1)
+
+    width += words[at].gap + words[at].width
+  }
+
+  min(width - 1, limit)
 }
 
 // The lines hold the first `count` words, each once and in order.

@@ -65,24 +65,10 @@ pub spec fn breaks_alike(was: Font, now: Font, sample: Sample, words: [Text]) ->
   page_of(was, now, sample, words).breaks(0) == page_of(now, was, sample, words).breaks(0)
 }
 
-// Every paragraph of the sample breaks at the same words in both fonts.
+// Every paragraph of the sample breaks at the same words in both fonts. This is for one column, and
+// ranges.stet defines the same for a range.
 pub spec fn sets_alike(was: Font, now: Font, sample: Sample) -> Bool {
   every paragraph in sample.paragraphs { breaks_alike(was, now, sample, paragraph.words) }
-}
-
-// A paragraph breaks the same way in any sample that has its setting.
-pub proof fn settings_decide(
-  was: Font,
-  now: Font,
-  sample: Sample,
-  other: Sample,
-  paragraph: Paragraph,
-) {
-  require sets_alike(was, now, sample), sample.has_setting(other.setting_of(paragraph))
-  claim breaks_alike(was, now, other, paragraph.words)
-
-  prove sample.room(was.units_per_em) == other.room(was.units_per_em)
-  prove sample.room(now.units_per_em) == other.room(now.units_per_em)
 }
 
 // The causes are real changes, each with its own share. A change of em changes the room, and

@@ -14,6 +14,9 @@ pub table Unit | steps_per_hundredth: Int {
 type Hundredths = Decimal(2)
 pub type Amount = Hundredths where 0.01 <= it <= 1_000_000
 
+// One of a sample's columns, in hundredths of its unit.
+pub type Column = Int where 1 <= it <= 100_000_000
+
 pub data Length { amount: Amount, unit: Unit }
 pub Length is Json
 
@@ -21,7 +24,7 @@ pub Length is Shown {
   fn text(self) -> Text { "{@amount.text().without_trailing_zeros()}{@unit.name}" }
 }
 
-pub fn Unit.length(self, hundredths: Int) -> Length {
+pub fn Unit.length(self, hundredths: Column) -> Length {
   Length { amount: Hundredths.units(hundredths), unit: self }
 }
 
@@ -50,13 +53,20 @@ pub Sample is Json
 
 pub fn Sample.is_range(self) -> Bool { @up_to is not none }
 
+pub spec fn Sample.has_column(self, column: Int) -> Bool {
+  some(some(widest)) = @up_to else return column == @column.amount.units
+  @column.amount.units <= column <= widest.units
+}
+
 pub fn Sample.columns(self) -> Stretch {
   first = @column.amount.units
   Stretch { first, last: if @up_to is some(some(widest)) { widest.units } else { first } }
 }
 
 // The sample as it would be if its heading gave just one of its columns.
-pub fn Sample.alone(self, column: Int) -> Sample {
+pub fn Sample.alone(self, column: Column) -> Sample {
+  claim result.column.amount.units == column and result.column.unit == @column.unit
+
   Sample { ..self, column: @column.unit.length(column), up_to: none }
 }
 
@@ -109,12 +119,17 @@ pub fn Sample.room(self, units_per_em: UnitsPerEm) -> Int {
   @room_in(@column.amount.units, units_per_em)
 }
 
-pub fn Sample.room_in(self, column: Int, units_per_em: UnitsPerEm) -> Int {
+pub fn Sample.room_in(self, column: Column, units_per_em: UnitsPerEm) -> Int {
   column * @column.unit.steps_per_hundredth * units_per_em / @size.steps()
 }
 
 // Returns the widest column that has no more than this room.
 pub fn Sample.widest_with(self, room: Int, units_per_em: UnitsPerEm) -> Int {
+  require room >= 0
+  claim every column: Column {
+    (column <= result) == (@room_in(column, units_per_em) <= room)
+  }
+
   ((room + 1) * @size.steps() - 1) / (@column.unit.steps_per_hundredth * units_per_em)
 }
 

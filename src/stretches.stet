@@ -7,6 +7,14 @@ pub fn Stretch.size(self) -> Int { @last - @first + 1 }
 
 // The stretches are in order, narrowest first, and each is as long as it can be.
 pub type Columns { pub readonly stretches: List<Stretch> = [] }
+  claim every stretch in @stretches { stretch.first <= stretch.last }
+  claim every later in 0..@stretches.size {
+    every earlier in 0..later { @stretches[earlier].last + 1 < @stretches[later].first }
+  }
+
+pub spec fn Columns.has(self, column: Int) -> Bool {
+  any stretch in @stretches { stretch.first <= column <= stretch.last }
+}
 
 pub fn Columns.new() -> Columns { Columns {} }
 
@@ -16,6 +24,9 @@ pub fn Columns.count(self) -> Int { @stretches.sum(stretch => stretch.size()) }
 pub fn Columns.add(edit self, stretch: Stretch) {
   require stretch.first <= stretch.last
   require if @stretches.last() is some(latest) { latest.first <= stretch.first }
+  claim every column: Int {
+    @has(column) == ((old self).has(column) or stretch.first <= column <= stretch.last)
+  }
 
   if edit @stretches.last() is some(latest) and stretch.first <= latest.last + 1 {
     latest.last = max(latest.last, stretch.last)

@@ -61,7 +61,7 @@ pub spec fn adds_nothing(was: Font, now: Font) -> Bool {
 }
 
 spec fn keeps_breaks(was: Font, now: Font, samples: [Sample]) -> Bool {
-  every sample in samples { moves.sets_alike(was, now, sample) }
+  every sample in samples { ranges.keeps_every_column(was, now, sample) }
 }
 
 // Only the paragraphs' settings matter, and not how often or under what title each comes.
@@ -73,13 +73,13 @@ proof fn repeats_add_nothing(was: Font, now: Font, samples: [Sample], repeats: [
   claim if keeps_breaks(was, now, samples) { keeps_breaks(was, now, repeats) }
 
   if keeps_breaks(was, now, samples) {
-    prove every repeat in repeats { moves.sets_alike(was, now, repeat) } by {
+    prove every repeat in repeats { ranges.keeps_every_column(was, now, repeat) } by {
       prove every paragraph in repeat.paragraphs {
-        moves.breaks_alike(was, now, repeat, paragraph.words)
+        ranges.keeps_paragraph(was, now, repeat, paragraph.words)
       } by {
         spec setting = repeat.setting_of(paragraph)
         if samples.first_where(sample => sample.has_setting(setting)) is some(first) {
-          moves.settings_decide(was, now, first, repeat, paragraph)
+          ranges.settings_decide(was, now, first, repeat, paragraph)
         }
       }
     }
@@ -132,9 +132,24 @@ pub spec fn is_about(
 // The samples that break differently are listed, in order, and each is traced.
 spec fn traces_samples(moved: [MovedSample], was: Font, now: Font, samples: [Sample]) -> Bool {
   opaque
-  reflowed = samples.filter(sample => not moves.sets_alike(was, now, sample))
+  reflowed = samples.filter(sample => not ranges.keeps_every_column(was, now, sample))
   moved.size == reflowed.size
-    and every at, listed in moved { moves.traces_sample(listed.reflows, was, now, reflowed[at]) }
+    and every at, listed in moved { is_listing_of(listed, was, now, reflowed[at]) }
+}
+
+// A range is summed up, and traced in the narrowest column that moves.
+spec fn is_listing_of(listed: MovedSample, was: Font, now: Font, sample: Sample) -> Bool {
+  opaque
+  if not sample.is_range() {
+    return listed.summary is none and moves.traces_sample(listed.reflows, was, now, sample)
+  }
+
+  summary = listed.summary else return false
+  narrowest = summary.moving.stretches.first()?.first else return false
+  ranges.is_summary_of(summary, was, now, sample)
+    and ranges.moves_in(was, now, sample, narrowest)
+    and (every column in 1..narrowest { not ranges.moves_in(was, now, sample, column) })
+    and moves.traces_sample(listed.reflows, was, now, sample.alone(narrowest))
 }
 
 // Every release gets a verdict and traces of its own, by the same rules and under its own version.
@@ -291,8 +306,12 @@ fn moved_samples(was: Font, now: Font, samples: [Sample]) -> List<MovedSample> {
 
 fn moved_sample(was: Setter, now: Setter, sample: Sample) -> MovedSample? {
   proved require was.is_paired_with(now)
+  claim (result is none) == ranges.keeps_every_column(was.font, now.font, sample)
+  claim if result is some(listed) { is_listing_of(listed, was.font, now.font, sample) }
 
   if not sample.is_range() {
+    prove ranges.moves_in(was.font, now.font, sample, sample.column.amount.units)
+      == not moves.sets_alike(was.font, now.font, sample)
     reflows = moves.find(was, now, sample)
     if reflows.is_empty() { return none }
     return MovedSample { summary: none, label: sample.label(), reflows }
