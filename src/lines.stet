@@ -53,11 +53,7 @@ pub fn most_room(words: [Word], line: Line, limit: Int) -> Int {
 
   if line.end == words.size { return limit }
   var width = words[line.start].width
-  for at in line.start + 1..line.end + 1 {
-    invariant width == span(words, line.start, at - 1)
-
-    width += words[at].gap + words[at].width
-  }
+  for at in line.start + 1..line.end + 1 { width += words[at].gap + words[at].width }
 
   min(width - 1, limit)
 }

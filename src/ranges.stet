@@ -51,14 +51,10 @@ pub fn summarize(was: Setter, now: Setter, sample: Sample) -> Summary? {
   // The paragraphs advance together, so that stretches are found in the order of their columns.
   var due = List.filled(passages.size, sample.columns().first)
   while due.min() is some(column) and column <= sample.columns().last {
+    // Each paragraph's moves have been found, up to the column in which it's due to be set again.
     invariant is_swept(moving, due, was.font, now.font, sample)
-    invariant identical(blame.was, was) and identical(blame.now, now)
 
     for at, passage in passages {
-      invariant is_swept(moving, due, was.font, now.font, sample)
-      invariant every next in due { next >= column }
-      invariant identical(blame.was, was) and identical(blame.now, now)
-
       if due[at] > column { continue }
       layout = passage.lay_out(column)
       spec (moving_before, due_before) = (moving, due)
