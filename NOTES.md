@@ -10,7 +10,7 @@ None.
 3. I'm told of every change in a measurement, and of none that didn't happen.
 4. If a line break in one of my samples moves, the build is breaking.
 5. Every moved break is traced to changes that really happened, and they account for the move to
-   the last font unit.
+   the last font unit. In a range, that's for the narrowest column that moves.
 6. A shipped release is never changed or lost, and neither are its samples. A breaking one is never
    saved unless I say so.
 7. The release notes promise that line breaks stay only if that's so for all the text that they
