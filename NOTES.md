@@ -1,13 +1,18 @@
 # Notes
 
 ## Open questions
-None.
+- With `--omit-spacing`, the notes are to read as if the slight pairs had kept their spacing. Is that
+  meant only of the list of changes? One unit can move a line break, so anything more would break
+  rules 4 and 7. For now the verdict, the sentence about line breaks and the warning are those of
+  the real build. So the notes can say that it's breaking, or that a tight line could move, and list
+  no change.
 
 ## Rules that must always hold
 1. If I remove a character or alter a shipped width, even by one unit, the build is breaking,
    whatever my samples do.
 2. If I regroup the spacing tables and every pair ends up as it was, nothing has changed.
-3. I'm told of every change in a measurement, and of none that didn't happen.
+3. I'm told of every change in a measurement, and of none that didn't happen. Only the release notes
+   may leave any out, and only the slight respacing that I ask them to.
 4. If a line break in one of my samples moves, the build is breaking.
 5. Every moved break is traced to changes that really happened, and they account for the move to
    the last font unit. In a range, that's for the narrowest column that moves.
@@ -22,6 +27,10 @@ None.
 10. A range's verdict, and the columns said to move, are exactly what I'd get by writing out each of
     its columns, even if the em has changed.
 11. A range's summary names only changes that really happened.
+12. A pair that differs from the latest release by more than the N of `--omit-spacing` is always in
+    the notes, with its true numbers. Without the option, every respaced pair is.
+13. A valid N never changes whether `ship` accepts a build, or the measurements, samples and verdict
+    that it saves.
 
 ## Other rules
 - A respacing that moves no sample is a fix, and a new ligature of old characters that moves none is
@@ -45,6 +54,8 @@ None.
   reported.
 - A ligature can't join a space. Glyphs are known by their characters, so there are no alternates.
 - The pairs of an added or removed glyph belong to that change, and aren't listed as spacing changes.
+- Slight respacing isn't added up over releases, so a pair that drifts by at most N each time may
+  never be in the notes.
 - A sample's character that either font lacks is set as a stand-in: as wide in both as in the font
   that has it, or else half an em, and never spaced or joined. The report names these, for each
   release. If the em has changed, the width is scaled and rounded down, and the em is blamed for the
