@@ -5,7 +5,7 @@ import printf
 import system
 import ./archive { Entry }
 import ./build { Build }
-import ./release_notes
+import ./release_notes { Tolerance }
 import ./report
 import ./rows { Mistake }
 import ./verdicts { Release, Review, Verdict }
@@ -17,19 +17,25 @@ data Options {
 }
 
 type Command =
-  | check(build: cli.File)       // classify a build, and trace each line break that it moves
-  | notes(build: cli.File)       // draft release notes for a build
-  | ship(build: cli.File, Ship)  // save a build as a release
-  | history(font: Text)          // print the notes of a font's releases, newest first
-  | list                         // list the fonts that have been shipped, and their releases
+  | check(build: cli.File)         // classify a build, and trace each line break that it moves
+  | notes(build: cli.File, Notes)  // draft release notes for a build
+  | ship(build: cli.File, Ship)    // save a build as a release
+  | history(font: Text)            // print the notes of a font's releases, newest first
+  | list                           // list the fonts that have been shipped, and their releases
+
+data Notes {
+  omit_spacing: Tolerance = 0,  // leave out pairs that are respaced by at most N font units
+}
 
 data Ship {
-  first: Bool,     // it's the font's first release
-  breaking: Bool,  // ship it even if it's a breaking change
+  first: Bool,                  // it's the font's first release
+  breaking: Bool,               // ship it even if it's a breaking change
+  omit_spacing: Tolerance = 0,  // leave out of the notes pairs respaced by at most N font units
 }
 
 Options is cli.Cli { archive as "--archive DIR", command as "COMMAND" }
-Ship is cli.Cli
+Notes is cli.Cli { omit_spacing as "--omit-spacing N" }
+Ship is cli.Cli { omit_spacing as "--omit-spacing N" }
 
 const exit_breaking: u8 = 1
 const exit_error: u8 = 2
@@ -56,9 +62,10 @@ fn check(archive_folder: Path, build_folder: Path) -> u8 {
   if review.verdict is :breaking { exit_breaking } else { 0 }
 }
 
-fn notes(archive_folder: Path, build_folder: Path) {
+fn notes(archive_folder: Path, build_folder: Path, options: Notes) {
   candidate = build.read(build_folder)
-  print(release_notes.draft(candidate.title(), review_build(archive_folder, candidate)))
+  review = review_build(archive_folder, candidate)
+  print(release_notes.draft(candidate.title(), review, options.omit_spacing))
 }
 
 fn review_build(archive_folder: Path, candidate: Build) -> Review {
@@ -107,7 +114,7 @@ fn ship(archive_folder: Path, build_folder: Path, options: Ship) {
     fail refusal("{candidate.name} already has a first release")
   }
 
-  entry = draft_entry(releases, candidate)
+  entry = draft_entry(releases, candidate, options.omit_spacing)
   if entry.verdict is :breaking and not options.breaking {
     fail Stop {
       code: exit_breaking,
@@ -135,7 +142,7 @@ spec fn is_record_of(entry: Entry, candidate: Build) -> Bool {
     and entry.release.samples == candidate.samples
 }
 
-fn draft_entry(releases: [Release], candidate: Build) -> Entry {
+fn draft_entry(releases: [Release], candidate: Build, tolerance: Tolerance) -> Entry {
   claim is_record_of(result, candidate) and result.verdict == due_verdict(releases, candidate)
   claim result.verdict is :breaking or is_compatible(releases, result.release)
 
@@ -154,7 +161,7 @@ fn draft_entry(releases: [Release], candidate: Build) -> Entry {
   Entry {
     name,
     verdict: review.verdict,
-    notes: release_notes.draft(candidate.title(), review),
+    notes: release_notes.draft(candidate.title(), review, tolerance),
     release,
   }
 }
@@ -213,7 +220,7 @@ fn run(options: Options) -> u8 {
   archive_folder: Path = if options.archive is some(folder) { folder.path() } else { "releases" }
   match options.command {
     :check(folder) => return check(archive_folder, folder.path())
-    :notes(folder) => notes(archive_folder, folder.path())
+    :notes(folder, notes_options) => notes(archive_folder, folder.path(), notes_options)
     :ship(folder, ship_options) => ship(archive_folder, folder.path(), ship_options)
     :history(name) => history(archive_folder, name)
     :list => list(archive_folder)

@@ -7,6 +7,9 @@ import ./samples { Sample }
 import ./verdicts { Release, Review }
 import ./wording { section }
 
+// The notes leave out a pair that's respaced by at most this many font units, either way.
+pub type Tolerance = Int where 0 <= it <= 65_535
+
 pub fn draft_first(title: Str, font: Font) -> List<Text> {
   ligatures = font.widths.count((glyph, _) => glyphs.is_ligature(glyph))
   characters = font.widths.size - ligatures
@@ -17,7 +20,9 @@ pub fn draft_first(title: Str, font: Font) -> List<Text> {
   ]
 }
 
-pub fn draft(title: Str, review: Review) -> List<Text> {
+// The tolerance only shortens the list of pairs. Even one unit can move a line break, so the
+// verdict, the promise and the warning take every change into account.
+pub fn draft(title: Str, review: Review, tolerance: Tolerance) -> List<Text> {
   claim result.get(2) == describe_outlook(outlook.of(review), review.latest.version)
   claim warned_versions(review).is_empty() or result.has(warning(review))
 
@@ -32,9 +37,13 @@ pub fn draft(title: Str, review: Review) -> List<Text> {
   lines += section("Added", describe_where(review.changes, change => change is :added(_)))
   lines += section(
     "Spacing",
-    describe_where(review.changes, change => change is :spacing(_, _, _, _)),
+    describe_where(review.changes, change => is_notable_respacing(change, tolerance)),
   )
   lines
+}
+
+fn is_notable_respacing(change: Change, tolerance: Tolerance) -> Bool {
+  change is :spacing(_, _, was, now) and (now - was).abs() > tolerance
 }
 
 fn describe_outlook(prospect: Outlook, version: Str) -> Text {

@@ -3,10 +3,10 @@ import ./verdicts { Release }
 
 const letters = "space 1; a 2; f 2; i 2"
 
-fn notes_for(shipped: [Font], font: Font) -> List<Text> {
+fn notes_for(shipped: [Font], font: Font, tolerance: Tolerance = 0) -> List<Text> {
   var releases = List<Release>()
   for at, each in shipped { releases.push(Release { version: "1.{at}", font: each }) }
-  draft("Rigi 2", verdicts.review(releases, font, [sample_of("a fi", 7)]))
+  draft("Rigi 2", verdicts.review(releases, font, [sample_of("a fi", 7)]), tolerance)
 }
 
 test "a first release is counted" {
@@ -69,7 +69,7 @@ test "a plain typesetter keeps the line breaks that the notes promise" (
     Release { version: "0", font: older.font() },
     Release { version: "1", font: was.ungrouped().font() },
   ]
-  notes = draft("Rigi 2", verdicts.review(releases, now.font(), [sample_of("x", 1)]))
+  notes = draft("Rigi 2", verdicts.review(releases, now.font(), [sample_of("x", 1)]), 0)
   promise = notes[2]
   if not promise.contains("keep") { return }
 

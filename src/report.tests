@@ -68,7 +68,7 @@ test "the report and the notes, read back, have each change once and no other" (
   real = changes.between(was.font(), now)
   expect lists_exactly(changes_in(section_of(write("2", review), "Changes since 1")), real)
 
-  notes = release_notes.draft("2", review)
+  notes = release_notes.draft("2", review, 0)
   added = real.filter(change => change is :added(_))
   spaced = real.filter(change => change is :spacing(_, _, _, _))
   others = real.filter(change => not added.has(change) and not spaced.has(change))
