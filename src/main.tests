@@ -1,4 +1,5 @@
 // These tests run the real main on a simulated machine.
+import json
 import server/scenarios {
   CommandResult, check_all_or_nothing, check_concurrent, read_file, remove_file, run_command,
   write_file,
@@ -876,6 +877,28 @@ test "a build is breaking from just the releases in which a paragraph, new or sh
       expect (warning?.cut('.').0 else "") == warned
     }
   })
+}
+
+test "--omit-spacing changes neither what's accepted nor anything saved but the notes" (
+  drafts: [Draft; 2],
+  is_breaking_allowed: Bool,
+) with scenarios {
+  scenarios.run(main, autostart: false, () => {
+    option = "--omit-spacing {each(2, 65_535)}"
+    flag = if is_breaking_allowed { " --breaking" } else { "" }
+    for at, draft in drafts {
+      draft.write("{at}")
+      command = "ship {at}{if at == 0 { " --first" } else { flag }}"
+      expect run_command("--archive shorter {command} {option}").exit_code
+        == run_command(command).exit_code
+      file = "säntis/000{at + 1}.json"
+      expect without_notes("shorter/{file}") == without_notes("releases/{file}")
+    }
+  })
+}
+
+fn without_notes(path: Str) -> Entry? {
+  Entry { ..json.decode_saved<Entry>(try read_file(path)), notes: [] }
 }
 
 // After 1.1, shipping 1.0.1 would remove a character.

@@ -1,7 +1,11 @@
+import ./reading { changes_in, lists_exactly, section_of }
 import ./sketches { Column, Edit, Mark, SampleWord, Sketch, font_of, sample_of }
 import ./verdicts { Release }
 
 const letters = "space 1; a 2; f 2; i 2"
+
+// Two sketches' spacings differ by at most 12.
+type SmallTolerance = Int where 0 <= it <= 12
 
 fn notes_for(shipped: [Font], font: Font, tolerance: Tolerance = 0) -> List<Text> {
   var releases = List<Release>()
@@ -60,6 +64,7 @@ test "a plain typesetter keeps the line breaks that the notes promise" (
   skipped_step: Edit,
   more_words: List<SampleWord>,
   column: Column,
+  tolerance: SmallTolerance,
 ) {
   now = Sketch {}.edited(history)
   undone: List<Edit> = each([], [:remove(new_mark)], [step], [:remove(new_mark), step])
@@ -69,7 +74,7 @@ test "a plain typesetter keeps the line breaks that the notes promise" (
     Release { version: "0", font: older.font() },
     Release { version: "1", font: was.ungrouped().font() },
   ]
-  notes = draft("Rigi 2", verdicts.review(releases, now.font(), [sample_of("x", 1)]), 0)
+  notes = draft("Rigi 2", verdicts.review(releases, now.font(), [sample_of("x", 1)]), tolerance)
   promise = notes[2]
   if not promise.contains("keep") { return }
 
@@ -97,4 +102,76 @@ test "each earlier release is judged for itself, and the newest is named first" 
   shipped = [reflows, font_of("space 1; a 2"), font_of("{letters}; z 2"), now, now]
   expect notes_for(shipped, now)[3..] == ["Documents may reflow if you're updating from 1.2, 1.0."]
   expect notes_for([shipped[1], now, now], now).size == 3
+}
+
+test "nothing is promised because a respacing was left out" {
+  now = font_of(each(letters, "{letters}; ö 2"), kerning: "f f 1")
+  expect notes_for([font_of(letters)], now, 1)[2]
+    == "No width has changed since 1.0 and no sample reflows, but a tight line elsewhere could."
+}
+
+// The sample's line has one unit to spare in 1.0, and none in 1.1.
+test "slight respacing that moves a sample is breaking, and is warned of" {
+  shipped = [font_of(letters, kerning: "f i -1"), font_of(letters)]
+  expect notes_for(shipped, font_of(letters, kerning: "f i 1"), 1) == [
+    "Rigi 2: a breaking change",
+    "",
+    "Documents set in 1.1 may reflow. Check their line breaks after you update.",
+    "Documents may also reflow if you're updating from 1.0.",
+  ]
+}
+
+test "slight respacing that keeps a sample from moving leaves the build a fix" {
+  now = font_of(letters, kerning: "f i 2; a space -1; space f -1")
+  expect notes_for([font_of(letters)], now, 1)[0] == "Rigi 2: a fix"
+}
+
+test "what's slight is counted in font units, whatever the em" {
+  was = font_of(letters, kerning: "a a -10; f f -10")
+  now = font_of(letters, kerning: "a a -20; f f -11", units_per_em: 2000)
+  expect notes_for([was], now, 1)[3..] == [
+    "",
+    "Breaking",
+    "  units per em: 1000 → 2000",
+    "",
+    "Spacing",
+    "  spacing of a before a: -10 → -20",
+  ]
+}
+
+test "only the largest tolerance leaves out the largest respacing" {
+  (before, after) = each((-32_768, 32_767), (32_767, -32_768))
+  was = font_of(letters, kerning: "a a {before}")
+  now = font_of(letters, kerning: "a a {after}")
+  expect notes_for([was], now, 65_534)[3..]
+    == ["", "Spacing", "  spacing of a before a: {before} → {after}"]
+  expect notes_for([was], now, 65_535).size == 3
+}
+
+test "the spacing reads as if slight pairs had kept theirs, and the rest is as without a tolerance" (
+  history: List<Edit>,
+  edits: List<Edit>,
+  tolerance: SmallTolerance,
+) {
+  was = Sketch {}.edited(history)
+  now = was.edited(edits)
+  var restored = copy now, notable = List<Change>()
+  kept_marks = was.marks().filter(mark => now.has(mark))
+  for left in kept_marks {
+    for right in kept_marks {
+      (before, after) = (was.spacing(left, right), now.spacing(left, right))
+      if before - tolerance <= after <= before + tolerance {
+        restored.rules[(:glyph(left), :glyph(right))] = before
+      } else {
+        notable.push(:spacing(left.text, right.text, before, after))
+      }
+    }
+  }
+
+  shipped = [Sketch {}.font(), was.font()]
+  spacing = section_of(notes_for(shipped, restored.font()), "Spacing")
+  expect lists_exactly(changes_in(spacing), notable)
+  whole = notes_for(shipped, now.font())
+  rest = if whole.find("Spacing") is some(at) { whole[..at - 1] } else { whole[..] }
+  expect notes_for(shipped, now.font(), tolerance) == rest + section("Spacing", spacing)
 }
