@@ -9,7 +9,7 @@ pub type Group =
   | pairs(lefts: List<Glyph>, rights: List<Glyph>, was: Int, now: Int)
 
 // What a reader takes a line to say. A line of pairs speaks of each left before each right.
-spec fn says(group: Group, change: Change) -> Bool {
+pub spec fn says(group: Group, change: Change) -> Bool {
   match group {
     :alone(only) => change == only
     :removed(members) => change is :removed(glyph) and members.has(glyph)

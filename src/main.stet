@@ -5,6 +5,7 @@ import printf
 import system
 import ./archive { Entry }
 import ./build { Build }
+import ./changes { Change }
 import ./release_notes { Tolerance }
 import ./report
 import ./rows { Mistake }
@@ -63,6 +64,12 @@ fn check(archive_folder: Path, build_folder: Path) -> u8 {
 }
 
 fn notes(archive_folder: Path, build_folder: Path, options: Notes) {
+  claim before print(lines) {
+    last build.read returned candidate
+      and last load_releases returned shipped
+      and lists_notable_pairs(lines, shipped, candidate, options.omit_spacing)
+  }
+
   candidate = build.read(build_folder)
   review = review_build(archive_folder, candidate)
   print(release_notes.draft(candidate.title(), review, options.omit_spacing))
@@ -103,6 +110,20 @@ fn ship(archive_folder: Path, build_folder: Path, options: Ship) {
 
   claim if succeeds { archive.add returned _ }
 
+  // `--omit-spacing` has no say in whether a build is accepted.
+  claim if last build.read returned candidate and last load_releases returned shipped {
+    (archive.add called)
+      == (options.first == shipped.is_empty()
+        and (options.breaking or due_verdict(shipped, candidate) is not :breaking)
+        and every release in shipped { release.version != candidate.version })
+  }
+
+  claim before archive.add(_, _, entry) {
+    last build.read returned candidate
+      and last load_releases returned shipped
+      and lists_notable_pairs(entry.notes, shipped, candidate, options.omit_spacing)
+  }
+
   candidate = build.read(build_folder)
   releases = load_releases(archive_folder, candidate.name)
   if releases.any(release => release.version == candidate.version) {
@@ -142,9 +163,25 @@ spec fn is_record_of(entry: Entry, candidate: Build) -> Bool {
     and entry.release.samples == candidate.samples
 }
 
+// Each pair that differs from the latest release by more than the tolerance is in the notes.
+spec fn lists_notable_pairs(
+  lines: [Text],
+  shipped: [Release],
+  candidate: Build,
+  tolerance: Tolerance,
+) -> Bool {
+  latest = shipped.last() else return true
+  every change: Change {
+    if changes.happened(change, latest.font, candidate.font) {
+      release_notes.lists_if_notable(lines, change, tolerance)
+    }
+  }
+}
+
 fn draft_entry(releases: [Release], candidate: Build, tolerance: Tolerance) -> Entry {
   claim is_record_of(result, candidate) and result.verdict == due_verdict(releases, candidate)
   claim result.verdict is :breaking or is_compatible(releases, result.release)
+  claim lists_notable_pairs(result.notes, releases, candidate, tolerance)
 
   name = candidate.name
   release = Release { version: candidate.version, font: candidate.font, samples: candidate.samples }

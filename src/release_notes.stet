@@ -20,11 +20,19 @@ pub fn draft_first(title: Str, font: Font) -> List<Text> {
   ]
 }
 
+// If the change respaces a pair by more than the tolerance, a line of the notes gives it.
+pub spec fn lists_if_notable(notes: [Text], change: Change, tolerance: Tolerance) -> Bool {
+  :spacing(_, _, was, now) = change else return true
+  was - tolerance <= now <= was + tolerance
+    or any line: Text { wording.tells_of(line, change) and notes.has("  {line}") }
+}
+
 // The tolerance only shortens the list of pairs. Even one unit can move a line break, so the
 // verdict, the promise and the warning take every change into account.
 pub fn draft(title: Str, review: Review, tolerance: Tolerance) -> List<Text> {
   claim result.get(2) == describe_outlook(outlook.of(review), review.latest.version)
   claim warned_versions(review).is_empty() or result.has(warning(review))
+  claim every change in review.changes { lists_if_notable(result, change, tolerance) }
 
   var lines: List<Text> = [
     "{title}: {review.verdict.description}",

@@ -19,7 +19,20 @@ pub fn describe_comeback(comeback: Comeback) -> Text {
   "width of {spell(glyph)}, last shipped in {version}: {was} → {now}"
 }
 
-pub fn describe_all(found: [Change]) -> List<Text> { grouping.gather(found).map(describe_group) }
+// The line gives this change, with its numbers, and perhaps others like it.
+pub spec fn tells_of(line: Text, change: Change) -> Bool {
+  any group: Group {
+    grouping.says(group, change) and line == describe_group(group)
+  }
+}
+
+pub fn describe_all(found: [Change]) -> List<Text> {
+  claim every change in found {
+    any line in result { tells_of(line, change) }
+  }
+
+  grouping.gather(found).map(describe_group)
+}
 
 fn describe_group(group: Group) -> Text {
   match group {
@@ -46,6 +59,8 @@ fn kind_of(glyph: Glyph) -> Str {
 // Returns a heading with its items indented below it, after a blank line, or nothing if it has
 // none.
 pub fn section(heading: Str, items: [Text]) -> List<Text> {
+  claim every item in items { item.is_empty() or result.has("  {item}") }
+
   if items.is_empty() { return [] }
   var lines: List<Text> = ["", heading]
   for item in items {
