@@ -5,6 +5,7 @@
 """
 import os
 import random
+import re
 import subprocess
 
 GLYPHS = [chr(0x20000 + number) for number in range(65_534)]
@@ -43,6 +44,12 @@ def expect(arguments, exit_code, first_line):
     run = subprocess.run([os.environ["PROGRAM"], *arguments], capture_output=True, encoding="utf-8")
     outcome = (run.returncode, run.stdout.partition("\n")[0])
     assert outcome == (exit_code, first_line), (arguments, outcome, run.stderr)
+    return run.stdout
+
+
+def count_pairs(notes):
+    sides = re.findall(r"^  spacing of (.+) before (.+): ", notes, re.MULTILINE)
+    return sum(len(lefts.split()) * len(rights.split()) for lefts, rights in sides)
 
 
 write_build("1", group_size=10, tightening=0)
@@ -56,6 +63,9 @@ expect(
     1,
     "Large 3 is a breaking change: it respaces 1,000,000 pairs, and reflows 1 sample.",
 )
+for tolerance, pairs in [("2", 1_000_000), ("3", 0)]:
+    notes = expect(["notes", "3", "--omit-spacing", tolerance], 0, "Large 3: a breaking change")
+    assert count_pairs(notes) == pairs, tolerance
 expect(["ship", "3", "--breaking"], 0, "Large 3: a breaking change")
 
 # The long sample is dropped, but it was shipped, and so it's still set.
