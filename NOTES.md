@@ -31,6 +31,7 @@
     the notes, with its true numbers. Without the option, every respaced pair is.
 13. A valid N never changes whether `ship` accepts a build, or the measurements, samples and verdict
     that it saves.
+14. Every release that has been or can be shipped still opens, with its samples as they were saved.
 
 ## Other rules
 - A respacing that moves no sample is a fix, and a new ligature of old characters that moves none is
@@ -83,6 +84,6 @@
 - An unreadable, missing or stray file among a font's releases stops any command that needs them.
   So does another font's release, a version that's there twice, a saved ligature whose character has
   no width, or saved samples that no build could have had, such as a column of zero, a range that
-  runs backwards or an empty list.
+  runs backwards or an empty list. Samples that any earlier version of the program accepted are fine.
 - A link that leads out of a build's folder, or out of the archive, is refused.
 - If two runs ship the same font at once, the one that's overtaken saves nothing and says so.

@@ -223,8 +223,10 @@ test "saved samples that no build could have had are refused" with scenarios {
       (`"fi"`, `"f i"`),
       (`"fi"`, `"f\ni"`),
       (`"a"`, `"==a"`),
+      (`"a"`, `"\u200e==a"`),
       (`"Test"`, `""`),
       (`"Test"`, `"Te|st"`),
+      (`"Test"`, `"Te\nst"`),
       (`"number":1`, `"number":2`),
       (`"title"`, `"from_version":"0","title"`),
       (`"paragraphs"`, `"up_to":7.00,"paragraphs"`),

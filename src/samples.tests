@@ -108,3 +108,16 @@ test "whatever samples are read could have been supplied" (title: [Piece; 2], bo
   samples = read(text) catch Mistake(_) { return }
   expect could_be_supplied(samples)
 }
+
+// Earlier versions of the program saved each of these as a paragraph.
+test "a saved paragraph may look blank, or like a heading" {
+  text = each(
+    "\u{200f}",
+    "\u{ad} \u{2800} \u{0}",
+    "\u{1a}== B | 10pt | 23pt Ta Ta",
+    "\u{fffc}== B",
+    "= B | 10pt | 23pt 20mm..30mm",
+  )
+  paragraph = Paragraph { number: 1, words: text.words().map(word => "{word}") }
+  expect could_be_supplied([Sample { ..read("== A | 1pt | 1pt\na")[0], paragraphs: [paragraph] }])
+}
