@@ -532,6 +532,32 @@ test "a release that was saved without samples has none, and is never rewritten"
   })
 }
 
+// In 1.1, "Ta Ta" moves only if the lines before it make it a paragraph of its own, in 23pt.
+fn with_lines_before_ta(lines: Str, scene: fn()) {
+  scenarios.run(main, autostart: false, () => {
+    write_alp("1.0", -100, plain)
+    write_alp("1.1", -20, "== A | 10pt | 100mm\naaaa\n\n{lines}\nTa Ta\n")
+    expect run_command("ship 1.0 --first").exit_code == 0
+    scene()
+  })
+}
+
+const one_reflow = "1 Alp 1.1 is a breaking change: it respaces 1 pair, and reflows 1 sample."
+
+test "the end-of-file mark of a joined file doesn't hide a heading" with scenarios {
+  with_lines_before_ta("\u{1a}== B | 10pt | 23pt", () => {
+    expect headline("check 1.1") == one_reflow
+    expect run_command("ship 1.1").exit_code == 1
+  })
+}
+
+test "a mistyped heading is refused" with scenarios {
+  with_lines_before_ta(each("= B | 10pt | 23pt 20mm..30mm", "aaaa== B | 10pt | 23pt"), () => {
+    expect run_command("{each("check", "notes", "ship")} 1.1")
+      == refused(`samples.txt:4: this line ends like a heading, but doesn't begin with "=="`)
+  })
+}
+
 const tight_range = "== Tight | 10pt | 20pt..40pt\nTa Ta Ta\n"
 
 const exact_trace = """
