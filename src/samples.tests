@@ -17,17 +17,94 @@ test "two files that each begin with a byte-order mark can be joined" {
   expect samples.map(sample => sample.label()) == [`"Wide", 10pt in 700pt`, `"Tight", 10pt in 7pt`]
 }
 
-// No-break and typographic spaces, zero-width characters, direction marks and a soft hyphen.
-const unseen =
-  " \t\u{a0}\u{ad}\u{2003}\u{2009}\u{200b}\u{200e}\u{202a}\u{202f}\u{2060}\u{3000}\u{feff}"
+fn characters_with(property: Str) -> List<Char> {
+  ends = unicode.property_ranges(property) else panic("Unicode has no {property}")
+  var characters = List<Char>()
+  for range in ends.chunks(2) {
+    for code in range[0]..=range[1] { characters.push(Char.of(u32(code)) else panic("it's valid")) }
+  }
 
-test "a line that looks like a heading is one" (picks: List<u8>) {
-  marks = unseen.char_list()
-  indent = picks.map(pick => "{marks[Int(pick) % marks.size]}").join("")
-  (above, below) = ("== A | 1pt | 2pt\na\n", "== B | 3pt | 4pt\nb\n")
-  expect read(above + indent + below) == read(above) + read(below)
-  expect read(indent + above) == read(above)
-  expect read("{above}x{indent}{below}").size == 1
+  characters
+}
+
+// README.md's list, by kind, without the characters that end a line.
+fn invisible_kinds() -> List<List<Char>> {
+  kinds = ["White_Space", "Cc", "Default_Ignorable_Code_Point"].map(name => characters_with(name))
+  (kinds + ["\u{fff9}\u{fffa}\u{fffb}\u{fffc}\u{2800}".char_list()]).map(
+    kind => kind.filter(character => character is not '\n' | '\r')
+  )
+}
+
+fn invisibles() -> List<Char> { invisible_kinds().flat_map(kind => kind) }
+
+// Each kind is drawn as often as the others, though one has nearly all the characters.
+data Invisible { kind: u8, member: u16 }
+
+fn spell_invisible(picks: [Invisible]) -> Text {
+  kinds = invisible_kinds()
+  var text = ""
+  for pick in picks {
+    kind = kinds[Int(pick.kind) % kinds.size]
+    text.push_char(kind[Int(pick.member) % kind.size])
+  }
+
+  text
+}
+
+const above = "== A | 1pt | 2pt\na\n"
+const heading = "== B | 3pt | 4pt 5mm..6.5mm"
+const no_heading = `3: this line ends like a heading, but doesn't begin with "=="`
+
+test "every invisible character is ignored at both ends of a heading" {
+  expected = read("{above}{heading}\nb")
+  for mark in invisibles() { expect read("{above}{mark}{heading}{mark}\nb") == expected }
+}
+
+test "a line that looks like a heading is one" (before: List<Invisible>, after: List<Invisible>) {
+  below = "{spell_invisible(before)}{heading}{spell_invisible(after)}\nb\n"
+  expect read(above + below) == read(above) + read("{heading}\nb")
+  expect read(below) == read("{heading}\nb")
+  expect mistake_in("{above}x{below}") == no_heading
+}
+
+test "whatever comes before its size, a heading is read or refused" (start: Text) {
+  line = "{start.replace("\n", "").replace("\r", "")}| 3pt | 4pt 5mm..6.5mm"
+  samples = read("{above}{line}\nb") catch mistake {
+    expect mistake.line == 3
+    return
+  }
+
+  expect samples.size == 3
+}
+
+// The heading is hidden by a mark between its = signs, and has another anywhere else. A mark that
+// leaves a gap is only hard to see in place of a space.
+test "invisible characters inside a heading never make it text" (marks: [Invisible; 2], place: u8) {
+  (first, second) = (spell_invisible(marks[..1]), spell_invisible(marks[1..]))
+  rest = heading[1..]
+  at = Int(place) % rest.size
+  leaves_gap = second == "\u{2800}" or characters_with("White_Space").has(second.char_list()[0])
+  marked = if leaves_gap { rest.replace(" ", second) } else { "{rest[..at]}{second}{rest[at..]}" }
+  expect mistake_in("{above}={first}{marked}\nb") == no_heading
+}
+
+test "a line that doesn't end in a valid size and columns is text" {
+  line = each(
+    "= B",
+    "3pt | 4pt",
+    "B | 3pt",
+    "B | 3pt |",
+    "B | | 4pt",
+    "B | 3pt | 4pt |",
+    "B | 3pt | 4pt wide",
+    "B | 3 pt | 4pt",
+    "B | 3pt 4pt | 5pt",
+    "B | 0pt | 4pt",
+    "B | 3pt..4pt | 5pt",
+    "B | 3pt | 5pt..4pt",
+    "B | 3pt | 4pt..5mm",
+  )
+  expect read("{above}{line}")[0].paragraphs.map(each => each.words.join(" ")) == ["a {line}"]
 }
 
 test "a column is converted to font units exactly" {
@@ -94,6 +171,9 @@ table Piece | text: Str {
   no_break  | "\u{a0}"
   soft      | "\u{ad}"
   mark      | "\u{feff}"
+  control   | "\u{1a}"
+  size      | " | 1pt "
+  column    | "| 2pt"
   heading   | "\n== B | 1000000mm | 0.01pt 100.50mm 0.01mm..0.02mm\nb"
 }
 
@@ -120,4 +200,8 @@ test "a saved paragraph may look blank, or like a heading" {
   )
   paragraph = Paragraph { number: 1, words: text.words().map(word => "{word}") }
   expect could_be_supplied([Sample { ..read("== A | 1pt | 1pt\na")[0], paragraphs: [paragraph] }])
+}
+
+test "a paragraph may end like a heading, if none of its lines does" {
+  expect could_be_supplied(read("{above}b | 3pt\n| 4pt"))
 }
