@@ -154,13 +154,17 @@ pub fn read(text: Str) -> List<Sample> {
 
   var sections = List<Section>(), is_in_paragraph = false
   for index, line in rows.lines(text) {
-    if unicode.trim_where(line, is_unseen).strip_prefix("==") is some(heading) {
+    if unicode.trim_where(line, is_invisible).strip_prefix("==") is some(heading) {
       sections.push(read_heading(index + 1, heading))
       is_in_paragraph = false
     } else if line.is_blank() {
       is_in_paragraph = false
     } else {
       edit section = sections.last() else fail mistake(index + 1, "expected {heading_form}")
+      if ends_like_heading(line) {
+        fail mistake(index + 1, "this line ends like a heading, but doesn't begin with \"==\"")
+      }
+
       if not is_in_paragraph {
         section.paragraphs.push(Paragraph { number: section.paragraphs.size + 1, words: [] })
       }
@@ -214,9 +218,38 @@ fn could_be_paragraph(words: [Text]) -> Bool {
     and words.all(word => word.words().first() == word)
 }
 
-// Joining files or pasting text can leave these around a heading.
-fn is_unseen(character: Char) -> Bool {
-  character.is_space() or unicode.is_default_ignorable(character)
+const braille_blank = '\u{2800}'
+
+// Joining files or pasting text can leave these anywhere.
+fn is_invisible(character: Char) -> Bool {
+  character.is_space()
+    or unicode.category(character) is :control
+    or unicode.is_default_ignorable(character)
+    or character is '\u{fff9}'..='\u{fffc}'
+    or character == braille_blank
+}
+
+// The words that a reader sees: an invisible character is either a gap or nothing.
+fn visible_words(text: Str) -> List<Text> {
+  var seen = ""
+  for character in text.chars {
+    if character.is_space() or character == braille_blank {
+      seen.push(' ')
+    } else if not is_invisible(character) {
+      seen.push_char(character)
+    }
+  }
+
+  seen.words().map(word => "{word}")
+}
+
+// If such a line were text, the paragraphs below it would be set in the wrong column.
+fn ends_like_heading(line: Str) -> Bool {
+  [_, .., size, last] = line.split('|').list() else return false
+  columns = visible_words(last)
+  parse_length(visible_words(size).join(" ")) is not none
+    and not columns.is_empty()
+    and columns.all(word => parse_length(word) is not none or parse_range(word) is not none)
 }
 
 fn read_heading(line: Int, heading: Str) -> Section {
@@ -235,15 +268,16 @@ const length_form = "a length from 0.01 to 1000000, such as 9.5pt or 60mm"
 const range_form = "a range of them in one unit, narrowest first, such as 60mm..120mm"
 
 fn read_columns(line: Int, word: Str) -> (Length, Amount??) {
-  (from, some(to)) = word.cut_text("..") else return (read_length(line, word), none)
-  if parse_length(from) is some(first)
-      and parse_length(to) is some(last)
-      and first.unit == last.unit
-      and first.amount < last.amount {
-    return (first, some(some(last.amount)))
-  }
+  if not word.contains("..") { return (read_length(line, word), none) }
+  (first, last) =
+    parse_range(word) else fail mistake(line, "\"{word}\" isn't {length_form}, or {range_form}")
+  (first, some(some(last)))
+}
 
-  fail mistake(line, "\"{word}\" isn't {length_form}, or {range_form}")
+fn parse_range(word: Str) -> (Length, Amount)? {
+  (from, some(to)) = word.cut_text("..") else return none
+  (first, last) = (try parse_length(from), try parse_length(to))
+  if first.unit == last.unit and first.amount < last.amount { (first, last.amount) } else { none }
 }
 
 fn read_length(line: Int, word: Str) -> Length {
