@@ -558,6 +558,13 @@ test "a mistyped heading is refused" with scenarios {
   })
 }
 
+test "a line with only a direction mark ends a paragraph" with scenarios {
+  with_lines_before_ta("== B | 10pt | 23pt\naaaa\n\u{200f}", () => {
+    expect headline("check 1.1") == one_reflow
+    expect run_command("ship 1.1").exit_code == 1
+  })
+}
+
 const tight_range = "== Tight | 10pt | 20pt..40pt\nTa Ta Ta\n"
 
 const exact_trace = """
