@@ -107,6 +107,27 @@ test "a line that doesn't end in a valid size and columns is text" {
   expect read("{above}{line}")[0].paragraphs.map(each => each.words.join(" ")) == ["a {line}"]
 }
 
+test "every invisible character leaves a line blank, and is kept in a line of text" {
+  expected = read("{above}\nb")
+  for mark in invisibles() {
+    expect read("{mark}\n{above}{mark}\nb\n{mark}") == expected
+    words = if mark is ' ' | '\t' | '\u{c}' { "b+c" } else { "{mark}b{mark}c+{mark}" }
+    expect read("{above}{mark}b{mark}c {mark}")[0].paragraphs.map(each => each.words.join("+"))
+      == ["a+{words}"]
+  }
+}
+
+test "a line is blank just if all of it is invisible" (
+  before: List<Invisible>,
+  middle: Char?,
+  after: List<Invisible>,
+) {
+  is_text = middle is some(character) and not (invisibles() + ['\n', '\r']).has(character)
+  inner = if middle is some(character) { "{character}" } else { "" }
+  line = "{spell_invisible(before)}{inner}{spell_invisible(after)}"
+  expect read("{above}{line}\nb")[0].paragraphs.size == if is_text { 1 } else { 2 }
+}
+
 test "a column is converted to font units exactly" {
   expect read("== A | 10pt | 200pt\na")[0].room(1000) == 20_000
   expect read("== A | 72pt | 25.4mm\na")[0].room(2048) == 2048
