@@ -32,7 +32,7 @@
 13. A valid N never changes whether `ship` accepts a build, or the measurements, samples and verdict
     that it saves.
 14. Every release that has been or can be shipped still opens, with its samples as they were saved.
-15. Characters that I can't see never hide a heading.
+15. Characters that I can't see never hide a heading or a blank line.
 
 ## Other rules
 - A respacing that moves no sample is a fix, and a new ligature of old characters that moves none is
@@ -64,7 +64,8 @@
   difference.
 - Text isn't normalized, so `ä` and `a` with a combining mark are different. A no-break space is a
   character like any other, and so are a thin space and Unicode's line and paragraph separators.
-- In the samples, a run of spaces or tabs is one space. Any line that looks blank ends a paragraph.
+- In the samples, a run of spaces or tabs is one space. Other invisible characters in a line of text
+  are set like any character.
 - Whether a line ends like a heading is judged as it looks: any white space or U+2800 in its size and
   columns counts as a space, and other invisible characters as nothing.
 - A line that fits exactly fits. A word that's wider than its column gets a line of its own.

@@ -565,6 +565,44 @@ test "a line with only a direction mark ends a paragraph" with scenarios {
   })
 }
 
+test "samples that were misread when they were shipped are set as they were saved" with scenarios {
+  scenarios.run(main, autostart: false, () => {
+    saved = `{"name":"Alp","verdict":"addition","notes":[],"release":{"version":"1.0","font":{`
+      + `"units_per_em":1000,"widths":{" ":250,"T":600,"a":500,"o":500},"kerning":{`
+      + `"left_groups":{},"right_groups":{},"glyph_rules":{"T":{"by_glyph":{"a":-100},`
+      + `"by_group":{}}},"group_rules":{}}},"samples":[{"title":"A",`
+      + `"size":{"amount":10.00,"unit":"pt"},"column":{"amount":100.00,"unit":"mm"},"paragraphs":[`
+      + `{"number":1,"words":["aaaa"]},{"number":2,"words":["\u001a==","B","|","10pt","|","23pt",`
+      + `"aaaa","\u200f","Ta","Ta"]},{"number":3,"words":["\u200f"]}]}]}}`
+    write_file("releases/alp/0001.json", saved)
+    write_alp(
+      "1.1",
+      -20,
+      "== A | 10pt | 100mm\naaaa\n\n\u{1a}== B | 10pt | 23pt\naaaa\n\u{200f}\nTa Ta",
+    )
+    expected = """
+      Alp 1.1 is a breaking change: it respaces 1 pair, and reflows 1 sample.
+
+      Changes since 1.0
+        spacing of T before a: -100 → -20
+
+      Samples, compared with 1.0
+        "B", 10pt in 23pt, paragraph 2
+          was  1 | Ta Ta
+          now  1 | Ta
+          now  2 | Ta
+          Line 1 has no room for "Ta", which fitted with 50 units to spare and is now 110 over:
+            +160  spacing of T before a: -100 → -20 (2 times)
+          Line 2 moves because line 1 did.
+
+      Set as stand-ins, since 1.0 or this build lacks them
+        U+001A 0 1 2 3 = B p t | U+200F
+
+      """
+    expect run_command("check 1.1") == CommandResult { exit_code: 1, stdout: expected }
+  })
+}
+
 const tight_range = "== Tight | 10pt | 20pt..40pt\nTa Ta Ta\n"
 
 const exact_trace = """

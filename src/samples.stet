@@ -154,10 +154,11 @@ pub fn read(text: Str) -> List<Sample> {
 
   var sections = List<Section>(), is_in_paragraph = false
   for index, line in rows.lines(text) {
-    if unicode.trim_where(line, is_invisible).strip_prefix("==") is some(heading) {
+    trimmed = unicode.trim_where(line, is_invisible)
+    if trimmed.strip_prefix("==") is some(heading) {
       sections.push(read_heading(index + 1, heading))
       is_in_paragraph = false
-    } else if line.is_blank() {
+    } else if trimmed.is_empty() {
       is_in_paragraph = false
     } else {
       edit section = sections.last() else fail mistake(index + 1, "expected {heading_form}")
