@@ -199,6 +199,25 @@ test "a saved font that has lost a ligature's letter is refused" with scenarios 
   })
 }
 
+fn move_file(from: Str, to: Str) {
+  write_file("releases/{to}", saved_text("releases/{from}"))
+  remove_file("releases/{from}")
+}
+
+test "renaming a font's folder doesn't let it have a second first release" with scenarios {
+  with_builds(() => {
+    move_file("säntis/0001.json", "säntis-old/0001.json")
+    write_build("3", widths: letters.replace("z 2", ""))
+    for command in ["check 3", "notes 3", "history Säntis", "ship 3", "ship 3 --first"] {
+      expect run_command(command) == damage(
+        "säntis-old/0001.json is a release of Säntis, whose folder has to be named säntis"
+      )
+    }
+
+    expect run_command("list").stdout == "Säntis: 1.0 (addition)\n"
+  })
+}
+
 // The samples of 1.0, as they're saved. Later versions of the program have to read these too.
 const saved_samples = `[{"title":"Test","size":{"amount":100.00,"unit":"pt"},`
   + `"column":{"amount":7.00,"unit":"pt"},"paragraphs":[{"number":1,"words":["a","fi","aa"]}]}]`
