@@ -218,6 +218,65 @@ test "renaming a font's folder doesn't let it have a second first release" with 
   })
 }
 
+// Wherever a person, or a copy between systems, may put a release.
+table Place  | folder: Str {
+  renamed    | "old/"
+  capital    | "Säntis/"
+  decomposed | "sa\u{308}ntis/"
+  hidden     | ".säntis/"
+  nested     | "attic/säntis/"
+  foreign    | "rigi/"
+  loose      | ""
+}
+
+table FileName | text: Str {
+  first        | "0001.json"
+  after_gap    | "0007.json"
+  capitals     | "0001.JSON"
+  backup       | "0002.json.bak"
+}
+
+// What else may be lying in the archive. None of it is a readable release of Säntis.
+type Clutter = other_font | cut_short | not_a_release | not_text
+
+fn write_clutter(clutter: [(Place, FileName, Clutter)], release: Str) {
+  for (place, file, kind) in clutter {
+    write_file("releases/{place.folder}{file.text}", match kind {
+      :other_font => copy release.replace("Säntis", "Rigi").bytes
+      :cut_short => copy release.first_chars(40).bytes
+      :not_a_release => copy `{"name":"Säntis"}`.bytes
+      :not_text => [0xff, 0]
+    })
+  }
+}
+
+test "a font has a first release just if the archive has a readable one, wherever it is" (
+  clutter: [(Place, FileName, Clutter); 4],
+  kept: (Place, FileName)?,
+) with scenarios {
+  with_builds(() => {
+    release = saved_text("releases/säntis/0001.json")
+    remove_file("releases/säntis/0001.json")
+    write_clutter(clutter, release)
+    write_build("3", name: "SA\u{308}NTIS")
+    some((place, file)) = kept else {
+      expect headline("ship 3 --first") == "0 SA\u{308}NTIS 3: the first release"
+      expect run_command("check 1.1").exit_code == 0
+      return
+    }
+
+    path = "{place.folder}{file.text}"
+    write_file("releases/{path}", release)
+    for command in ["check 3", "notes 3", "history säntis", "ship 3", "ship 3 --first"] {
+      outcome = run_command(command)
+      expect outcome.exit_code == 2 and outcome.stdout.is_empty()
+      expect outcome.stderr.contains(": {path} is ") and outcome.stderr.contains(" named säntis")
+    }
+
+    expect read_file("releases/säntis/0001.json") is none
+  })
+}
+
 // The samples of 1.0, as they're saved. Later versions of the program have to read these too.
 const saved_samples = `[{"title":"Test","size":{"amount":100.00,"unit":"pt"},`
   + `"column":{"amount":7.00,"unit":"pt"},"paragraphs":[{"number":1,"words":["a","fi","aa"]}]}]`
