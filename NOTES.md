@@ -33,6 +33,7 @@
     that it saves.
 14. Every release that has been or can be shipped still opens, with its samples as they were saved.
 15. Characters that I can't see never hide a heading or a blank line.
+16. While the archive has a readable release of a font, no build of it ships as a first release.
 
 ## Other rules
 - A respacing that moves no sample is a fix, and a new ligature of old characters that moves none is
@@ -88,5 +89,7 @@
   So does another font's release, a version that's there twice, a saved ligature whose character has
   no width, or saved samples that no build could have had, such as a column of zero, a range that
   runs backwards or an empty list. Samples that any earlier version of the program accepted are fine.
+- A misplaced release is looked for in every file that has `.json` in its name, in any case, and isn't
+  hidden. That's at any depth of the archive, hidden folders included. Only the first is reported.
 - A link that leads out of a build's folder, or out of the archive, is refused.
 - If two runs ship the same font at once, the one that's overtaken saves nothing and says so.

@@ -43,8 +43,37 @@ pub fn load(archive: Path, font_name: Str) -> List<Entry> {
 
   folder = folder_name(font_name)
   entries = read_entries(archive, folder)
+  if entries.is_empty() { check_none_misplaced(archive, font_name) }
   check_history(folder, font_name, entries)
   entries
+}
+
+// A font whose folder was renamed or moved would otherwise pass as a new one. What can't be read is
+// passed over, so that one font's damage doesn't stop work on the others.
+fn check_none_misplaced(archive: Path, font_name: Str) {
+  folder = folder_name(font_name)
+
+  // Its own folder is left out, since another run may just have shipped into it.
+  found = io.walk(
+    archive,
+    enter: below => below != folder,
+    on_failure: (_, _) => {},
+  ) catch io.Error { reason: :missing, .. } {
+    return
+  }
+
+  for file in found {
+    name = file.name.cut_last('/').1 else file.name
+    if file.stat.kind is not :file or is_hidden(name) { continue }
+    if not name.lower_ascii().contains(".json") { continue }
+    entry = json.decode_saved<Entry>(io.read(file.path)) catch _ { continue }
+    if folder_name(entry.name) != folder { continue }
+    looks_right = unicode.nfc(file.name).starts_with("{folder}/")
+    hint = if looks_right { ", with its accents encoded as here" } else { "" }
+    fail Damage {
+      message: "{file.name} is a release of {entry.name}, whose folder has to be named {folder}{hint}",
+    }
+  }
 }
 
 // Returns the folders that `load_folder` can be given. Like it, this follows links.

@@ -218,6 +218,17 @@ test "renaming a font's folder doesn't let it have a second first release" with 
   })
 }
 
+test "a folder's name may look right, and have an accent that's encoded another way"
+    with scenarios {
+  with_builds(() => {
+    move_file("säntis/0001.json", "sa\u{308}ntis/0001.json")
+    expect run_command("check 1.1") == damage(
+      "sa\u{308}ntis/0001.json is a release of Säntis, whose folder has to be named säntis, "
+        + "with its accents encoded as here"
+    )
+  })
+}
+
 // Wherever a person, or a copy between systems, may put a release.
 table Place  | folder: Str {
   renamed    | "old/"
@@ -1077,5 +1088,13 @@ test "whatever fails, a first release is saved whole or not at all" with scenari
   with_builds(() => {
     write_build("9", name: "Rigi")
     check_all_or_nothing("ship 9 --first", reads: ["list"])
+  })
+}
+
+test "two first releases at once act as if one was shipped after the other" with scenarios {
+  with_builds(() => {
+    write_build("8", name: "Rigi")
+    write_build("9", name: each("Rigi", "Pilatus"))
+    check_concurrent("ship 8 --first", "ship 9 --first", reads: ["list"], busy: ["meanwhile"])
   })
 }

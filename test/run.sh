@@ -52,7 +52,20 @@ expect_text 'Säntis Text: 1.0 (addition), 1.1 (addition), 2.0 (breaking)'
 ln -s .gone elsewhere/rigi
 expect_exit 2 list --archive elsewhere
 expect_text 'the archive is damaged: rigi is a link that leads nowhere'
-rm elsewhere/rigi
+
+# A font's releases are found under another name, even one that isn't UTF-8. That link, a pipe and a
+# link out of the archive stop neither that search nor another font's first release.
+mkfifo elsewhere/.kept/0000.json
+ln -s "$PWD" elsewhere/outside
+rm 'elsewhere/säntis text'
+latin1=$(printf 's\344ntis text')
+mv elsewhere/.kept "elsewhere/$latin1"
+expect_exit 2 ship "$example/1.0" --first --archive elsewhere
+expect_text 'ntis text/0001.json is a release of Säntis Text, whose folder has to be named säntis text'
+cp -R "$example/1.0" pilatus
+printf 'name Pilatus\nversion 1\nunits-per-em 1000\n' > pilatus/font.txt
+expect_exit 0 ship pilatus --first --archive elsewhere
+rm elsewhere/rigi elsewhere/outside "elsewhere/$latin1/0000.json"
 
 if [ -w /dev/full ]; then
   code=0
