@@ -462,6 +462,29 @@ test "the notes that were drafted are printed by ship, and kept" with scenarios 
   })
 }
 
+test "a version that's been shipped gets no new notes, and check says so" with scenarios {
+  with_builds(() => {
+    write_build("3", widths: letters.replace("z 2", "z 3"))
+    expect run_command("ship 3 --breaking").exit_code == 0
+    expect run_command("notes 3")
+      == refused("Säntis 3 has already been shipped. To read its notes, use history")
+    expected = """
+      Säntis 1.0 is a breaking change: it alters 1 shipped width, and reflows no sample.
+      Säntis 1.0 has already been shipped, so this build needs a new version.
+
+      Changes since 3
+        width of z: 3 → 2
+
+      Samples, compared with 3
+        No line break moves.
+
+      From 1.0 it's a fix: no measurement has changed since 1.0.
+
+      """
+    expect run_command("check 1.0") == CommandResult { exit_code: 1, stdout: expected }
+  })
+}
+
 const plain = "== Plain | 10pt | 30pt\noo oo oo\n"
 const tight = "== Tight | 10pt | 23pt\nTa Ta Ta\n"
 
