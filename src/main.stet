@@ -70,6 +70,13 @@ fn notes(archive_folder: Path, build_folder: Path, options: Notes) {
       and lists_notable_pairs(lines, shipped, candidate, options.omit_spacing)
   }
 
+  // A version has one set of notes, so none are drafted once it's been shipped.
+  claim before print(_) {
+    last build.read returned candidate
+      and last load_releases returned shipped
+      and every release in shipped { release.version != candidate.version }
+  }
+
   candidate = build.read(build_folder)
   review = review_build(archive_folder, candidate)
   print(release_notes.draft(candidate.title(), review, options.omit_spacing))

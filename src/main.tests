@@ -1064,6 +1064,39 @@ test "a build is breaking from just the releases in which a paragraph, new or sh
   })
 }
 
+type DraftNumber = Int where 0 <= it <= 3
+
+// Three drafts are shipped, as 0, 1 and 2. Then any draft is given any version, or a new one.
+test "a version that's taken is refused by notes, and adds just a line to check" (
+  drafts: [Draft; 4],
+  measured_as: DraftNumber,
+  version: DraftNumber,
+) with scenarios {
+  scenarios.run(main, autostart: false, () => {
+    for at in 0..3 {
+      drafts[at].write("{at}")
+      expect run_command("ship {at} {if at == 0 { "--first" } else { "--breaking" }}").exit_code
+        == 0
+    }
+
+    drafts[measured_as].write("new")
+    drafts[measured_as].write("{version}")
+    unshipped = run_command("check new")
+    (verdict, some(rest)) = unshipped.stdout.replace("Säntis new", "Säntis {version}").cut('\n')
+      else panic("it has a headline")
+    taken = "Säntis {version} has already been shipped"
+    notice = if version < 3 { "{taken}, so this build needs a new version.\n" } else { "" }
+    expect run_command("check {version}")
+      == CommandResult { exit_code: unshipped.exit_code, stdout: "{verdict}\n{notice}{rest}" }
+    drafted = run_command("notes {version}")
+    if version < 3 {
+      expect drafted == refused("{taken}. To read its notes, use history")
+    } else {
+      expect drafted == run_command("ship 3 --breaking")
+    }
+  })
+}
+
 test "--omit-spacing changes neither what's accepted nor anything saved but the notes" (
   drafts: [Draft; 2],
   is_breaking_allowed: Bool,
