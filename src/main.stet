@@ -9,7 +9,7 @@ import ./changes { Change }
 import ./release_notes { Tolerance }
 import ./report
 import ./rows { Mistake }
-import ./verdicts { Release, Review, Verdict }
+import ./verdicts { Release, Verdict }
 
 // Decides whether a new build of a font would move line breaks in customers' documents.
 data Options {
@@ -58,8 +58,9 @@ fn check(archive_folder: Path, build_folder: Path) -> u8 {
   }
 
   candidate = build.read(build_folder)
-  review = review_build(archive_folder, candidate)
-  print(report.write(candidate.title(), review))
+  releases = releases_to_compare(archive_folder, candidate)
+  review = verdicts.review(releases, candidate.font, candidate.samples)
+  print(report.write(candidate.title(), review, is_shipped(candidate, releases)))
   if review.verdict is :breaking { exit_breaking } else { 0 }
 }
 
@@ -78,16 +79,25 @@ fn notes(archive_folder: Path, build_folder: Path, options: Notes) {
   }
 
   candidate = build.read(build_folder)
-  review = review_build(archive_folder, candidate)
+  releases = releases_to_compare(archive_folder, candidate)
+  if is_shipped(candidate, releases) {
+    fail refusal("{candidate.title()} has already been shipped. To read its notes, use history")
+  }
+
+  review = verdicts.review(releases, candidate.font, candidate.samples)
   print(release_notes.draft(candidate.title(), review, options.omit_spacing))
 }
 
-fn review_build(archive_folder: Path, candidate: Build) -> Review {
+fn releases_to_compare(archive_folder: Path, candidate: Build) -> List<Release> {
   claim before load_releases(folder, name) { folder == archive_folder and name == candidate.name }
 
   releases = load_releases(archive_folder, candidate.name)
   if releases.is_empty() { fail never_shipped(candidate.name) }
-  verdicts.review(releases, candidate.font, candidate.samples)
+  releases
+}
+
+fn is_shipped(candidate: Build, releases: [Release]) -> Bool {
+  releases.any(release => release.version == candidate.version)
 }
 
 fn ship(archive_folder: Path, build_folder: Path, options: Ship) {
@@ -133,7 +143,7 @@ fn ship(archive_folder: Path, build_folder: Path, options: Ship) {
 
   candidate = build.read(build_folder)
   releases = load_releases(archive_folder, candidate.name)
-  if releases.any(release => release.version == candidate.version) {
+  if is_shipped(candidate, releases) {
     fail refusal("{candidate.title()} has already been shipped")
   }
 

@@ -7,10 +7,14 @@ import ./ranges { Summary }
 import ./verdicts { Comparison, Review }
 import ./wording { section }
 
-pub fn write(title: Str, review: Review) -> List<Text> {
+pub fn write(title: Str, review: Review, is_shipped: Bool = false) -> List<Text> {
   version = review.latest.version
   why = reason(review.latest, review.comebacks.size)
   var lines: List<Text> = ["{title} is {review.verdict.description}: {why}."]
+  if is_shipped {
+    lines.push("{title} has already been shipped, so this build needs a new version.")
+  }
+
   lines += section("Changes since {version}", wording.describe_all(review.changes))
   lines += section("Back at another width", review.comebacks.map(wording.describe_comeback))
   lines += section("Samples, compared with {version}", traces(review.latest))
