@@ -417,6 +417,37 @@ test "check says what the samples leave untried" with scenarios {
   })
 }
 
+test "check lists a new ligature's spacing that no sample tries" with scenarios {
+  scenarios.run(main, autostart: false, () => {
+    widths = "space 250\nT 600\na 500\nf 300\ni 200\n"
+    kerning = "T a -100\ni a -100\ni T -40\nT f -30\n"
+    write_build("1.0", widths, kerning, "Alp")
+    write_build("1.1", widths, "{kerning}T f_i -30\na f_i 20\n", "Alp")
+    write_file("1.1/ligatures.txt", "f_i 500\n")
+    for version in ["1.0", "1.1"] {
+      write_file("{version}/samples.txt", "== L | 10pt | 100mm\nfi fiT\n")
+    }
+
+    expect run_command("ship 1.0 --first").exit_code == 0
+    expected = """
+      Alp 1.1 is an addition: it adds 1 glyph, and reflows no sample.
+
+      Changes since 1.0
+        new ligature f_i
+
+      Samples, compared with 1.0
+        No line break moves.
+
+      In no sample, and could still move a customer's line breaks
+        spacing of a before f_i: 0 → 20
+        spacing of f_i before a: -100 → 0
+
+      """
+    expect run_command("check 1.1") == CommandResult { stdout: expected }
+    expect run_command("notes 1.1").stdout.ends_with("could.\n\nAdded\n  new ligature f_i\n")
+  })
+}
+
 test "check names the stand-ins of an earlier release" with scenarios {
   with_builds(() => {
     expect run_command("ship 1.1").exit_code == 0
