@@ -1,6 +1,9 @@
 # Notes
 
 ## Open questions
+- Should two new ligatures side by side be listed under "In no sample" too? With a new `f_i`, `fifi`
+  loses the spacing of `i` before `f`. For now a new ligature is only paired with the glyphs that both
+  fonts have, so that isn't listed.
 - With `--omit-spacing`, the notes are to read as if the slight pairs had kept their spacing. Is that
   meant only of the list of changes? One unit can move a line break, so anything more would break
   rules 4 and 7. For now the verdict, the sentence about line breaks and the warning are those of
@@ -57,6 +60,7 @@
   reported.
 - A ligature can't join a space. Glyphs are known by their characters, so there are no alternates.
 - The pairs of an added or removed glyph belong to that change, and aren't listed as spacing changes.
+  A new ligature's are only ever listed under "In no sample", whether or not the ligature is too.
 - Slight respacing isn't added up over releases, so a pair that drifts by at most N each time may
   never be in the notes.
 - A sample's character that either font lacks is set as a stand-in: as wide in both as in the font

@@ -2,6 +2,7 @@
 import ./changes { Change }
 import ./font { Font }
 import ./glyphs { Glyph }
+import ./kerning { PairFinder }
 import ./samples { Sample }
 import ./setter { Setter }
 
@@ -17,11 +18,60 @@ pub fn untried(was: Font, now: Font, found: [Change], samples: [Sample]) -> List
     }
   }
 
-  found.filter(change => match change {
+  var missed = found.filter(change => match change {
     :spacing(left, right, _, _) => not pairs.has((left, right))
     :added(glyph) => was.has_characters(glyph) and not used.has(glyph)
     :units_per_em(_, _) | :removed(_) | :width(_, _, _) => false
   })
+
+  missed += respaced_by_joining(was, now)
+    .filter(change => change is :spacing(left, right, _, _) and not pairs.has((left, right)))
+
+  // A new ligature's pairs take their places among the others.
+  missed.sort_by(change => match change {
+    :spacing(left, right, _, _) => (left[..], right[..])
+    else => ("", "")
+  })
+
+  missed
+}
+
+// A new ligature of old characters takes the place of other glyphs, and of their spacing. Returns
+// the pairs in which it's spaced otherwise than they were, beside a glyph that both fonts have.
+fn respaced_by_joining(was: Font, now: Font) -> List<Change> {
+  setter = Setter.new(was, was)
+  var old_runs = Map<Glyph, List<Glyph>>(), by_first = Map<Glyph, List<Glyph>>()
+  for ligature, _ in now.widths {
+    if was.widths.has(ligature) or not was.has_characters(ligature) { continue }
+    run = setter.shape(ligature)
+    by_first.get_or_insert(run[0], []).push(ligature)
+    old_runs[ligature] = run
+  }
+
+  if old_runs.is_empty() { return [] }
+  (old_pairs, new_pairs) = (PairFinder.new(was.kerning), PairFinder.new(now.kerning))
+  var respaced = List<Change>()
+  for left, _ in now.widths {
+    is_left_new = old_runs.has(left)
+    if not (is_left_new or was.widths.has(left)) { continue }
+    ended = old_runs.get(left)?.last() else left
+    var partners = Set<Glyph>()
+    old_pairs.add_partners(ended, edit partners)
+    for partner in partners.keys() {
+      if by_first.get(partner) is some(ligatures) { partners.extend(ligatures) }
+    }
+
+    new_pairs.add_partners(left, edit partners)
+    for right in partners {
+      is_kept = was.widths.has(right) and now.widths.has(right)
+      if not (if is_left_new { is_kept } else { old_runs.has(right) }) { continue }
+      began = old_runs.get(right)?.first() else right
+      (before, after) = (was.kerning.between(ended, began), now.kerning.between(left, right))
+      if before != after { respaced.push(:spacing(left, right, before, after)) }
+    }
+  }
+
+  respaced
 }
 
 // Returns the characters that occur in a sample, but that one of the fonts lacks.

@@ -634,6 +634,8 @@ test "a saved sample tries its pairs and ligatures, and has its stand-ins named"
     expected = """
       In no sample, and could still move a customer's line breaks
         new ligature T_T
+        spacing of T before a_a: -100 → 0
+        spacing of T_T before a: -100 → 0
 
       Set as stand-ins, since 1.0 or this build lacks them
         ß
