@@ -18,14 +18,13 @@ pub fn untried(was: Font, now: Font, found: [Change], samples: [Sample]) -> List
     }
   }
 
-  var missed = found.filter(change => match change {
+  var missed = respaced_by_joining(was, now)
+  missed.extend(found)
+  missed.retain(change => match change {
     :spacing(left, right, _, _) => not pairs.has((left, right))
     :added(glyph) => was.has_characters(glyph) and not used.has(glyph)
     :units_per_em(_, _) | :removed(_) | :width(_, _, _) => false
   })
-
-  missed += respaced_by_joining(was, now)
-    .filter(change => change is :spacing(left, right, _, _) and not pairs.has((left, right)))
 
   // A new ligature's pairs take their places among the others.
   missed.sort_by(change => match change {

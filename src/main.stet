@@ -6,6 +6,8 @@ import system
 import ./archive { Entry }
 import ./build { Build }
 import ./changes { Change }
+import ./coverage
+import ./gathering
 import ./release_notes { Tolerance }
 import ./report
 import ./rows { Mistake }
@@ -60,7 +62,15 @@ fn check(archive_folder: Path, build_folder: Path) -> u8 {
   candidate = build.read(build_folder)
   releases = releases_to_compare(archive_folder, candidate)
   review = verdicts.review(releases, candidate.font, candidate.samples)
-  print(report.write(candidate.title(), review, is_shipped(candidate, releases)))
+
+  // This isn't part of the review, since it can be long and the notes have no use for it.
+  untried = coverage.untried(
+    releases[releases.size - 1].font,
+    candidate.font,
+    review.changes,
+    gathering.gather(releases, candidate.samples),
+  )
+  print(report.write(candidate.title(), review, untried, is_shipped(candidate, releases)))
   if review.verdict is :breaking { exit_breaking } else { 0 }
 }
 

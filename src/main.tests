@@ -445,6 +445,10 @@ test "check lists a new ligature's spacing that no sample tries" with scenarios 
       """
     expect run_command("check 1.1") == CommandResult { stdout: expected }
     expect run_command("notes 1.1").stdout.ends_with("could.\n\nAdded\n  new ligature f_i\n")
+
+    // Once it's in the latest release, it's no longer new.
+    expect run_command("ship 1.1").exit_code == 0
+    expect not run_command("check 1.1").stdout.contains("In no sample")
   })
 }
 

@@ -1,13 +1,18 @@
 // The report that `check` prints for the designer.
 import ./causes { Cause }
-import ./changes { Counts }
+import ./changes { Change, Counts }
 import ./glyphs
 import ./moves { Reflow, Shift }
 import ./ranges { Summary }
 import ./verdicts { Comparison, Review }
 import ./wording { section }
 
-pub fn write(title: Str, review: Review, is_shipped: Bool = false) -> List<Text> {
+pub fn write(
+  title: Str,
+  review: Review,
+  untried: [Change] = [],
+  is_shipped: Bool = false,
+) -> List<Text> {
   version = review.latest.version
   why = reason(review.latest, review.comebacks.size)
   var lines: List<Text> = ["{title} is {review.verdict.description}: {why}."]
@@ -18,8 +23,10 @@ pub fn write(title: Str, review: Review, is_shipped: Bool = false) -> List<Text>
   lines += section("Changes since {version}", wording.describe_all(review.changes))
   lines += section("Back at another width", review.comebacks.map(wording.describe_comeback))
   lines += section("Samples, compared with {version}", traces(review.latest))
-  untried = wording.describe_all(review.untried)
-  lines += section("In no sample, and could still move a customer's line breaks", untried)
+  lines += section(
+    "In no sample, and could still move a customer's line breaks",
+    wording.describe_all(untried),
+  )
   lines += describe_stand_ins(review.latest)
   var newer = review.latest
   for comparison in review.earlier {

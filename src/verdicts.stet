@@ -46,7 +46,6 @@ pub data Review {
   verdict: Verdict,
   changes: List<Change>,
   comebacks: List<Comeback>,
-  untried: List<Change>,
   latest: Comparison,
   earlier: List<Comparison>,  // The newest comes first.
 }
@@ -214,7 +213,6 @@ pub fn review(releases: [Release], font: Font, own: [Sample]) -> Review {
   Review {
     verdict: if comebacks.is_empty() { latest.verdict } else { :breaking },
     comebacks,
-    untried: coverage.untried(releases[last].font, font, since_latest, samples),
     changes: since_latest,
     latest,
     earlier: compare_each(releases[..last], font, samples),
