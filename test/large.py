@@ -76,3 +76,17 @@ expect(
     1,
     "Large 2 is a breaking change: it respaces 1,000,000 pairs, and reflows 1 sample.",
 )
+
+# Each of 1,000 new ligatures loses the spacing of its letters beside 1,000 glyphs, on both sides.
+write_build("4", group_size=10, tightening=3)
+with open("4/ligatures.txt", "w", encoding="utf-8") as file:
+    file.write("\n".join(f"{glyph}_{GLYPHS[-1]}_{glyph} 900" for glyph in SPACED))
+report = expect(
+    ["check", "4"], 0, "Large 4 is an addition: it adds 1,000 glyphs, and reflows no sample."
+)
+assert count_pairs(report) == 2_000_000
+
+# Another font's first release has every saved one to look through.
+with open("4/font.txt", "w", encoding="utf-8") as file:
+    file.write("name Other\nversion 1\nunits-per-em 1000")
+expect(["ship", "4", "--first"], 0, "Other 1: the first release")
