@@ -4,11 +4,6 @@
 - Should two new ligatures side by side be listed under "In no sample" too? With a new `f_i`, `fifi`
   loses the spacing of `i` before `f`. For now a new ligature is only paired with the glyphs that both
   fonts have, so that isn't listed.
-- With `--omit-spacing`, the notes are to read as if the slight pairs had kept their spacing. Is that
-  meant only of the list of changes? One unit can move a line break, so anything more would break
-  rules 4 and 7. For now the verdict, the sentence about line breaks and the warning are those of
-  the real build. So the notes can say that it's breaking, or that a tight line could move, and list
-  no change.
 
 ## Rules that must always hold
 1. If I remove a character or alter a shipped width, even by one unit, the build is breaking,
@@ -37,6 +32,8 @@
 14. Every release that has been or can be shipped still opens, with its samples as they were saved.
 15. Characters that I can't see never hide a heading or a blank line.
 16. While the archive has a readable release of a font, no build of it ships as a first release.
+17. `--omit-spacing` shortens only the list of pairs. The verdict, the sentence about line breaks and
+    the warning are those of the real build.
 
 ## Other rules
 - A respacing that moves no sample is a fix, and a new ligature of old characters that moves none is
