@@ -8,13 +8,21 @@ import ./sketches { Sketch, SmallSpacing }
 
 const letters = "space 1\na 2\nf 2\ni 2\nz 2\n"
 
-// The sample's first line is exactly full. The folder is named after the version.
-fn write_build(version: Str, widths: Str = letters, kerning: Str = "", name: Str = "Säntis") {
-  write_file("{version}/font.txt", "name {name}\nversion {version}\nunits-per-em 100\n")
+// The folder is named after the version. The default sample's first line is exactly full.
+fn write_build(
+  version: Str,
+  widths: Str = letters,
+  kerning: Str = "",
+  name: Str = "Säntis",
+  ligatures: Str = "",
+  units_per_em: Int = 100,
+  samples: Str = "== Test | 100pt | 7pt\na fi aa\n",
+) {
+  write_file("{version}/font.txt", "name {name}\nversion {version}\nunits-per-em {units_per_em}\n")
   write_file("{version}/widths.txt", widths)
-  write_file("{version}/ligatures.txt", "")
+  write_file("{version}/ligatures.txt", ligatures)
   write_file("{version}/kerning.txt", kerning)
-  write_file("{version}/samples.txt", "== Test | 100pt | 7pt\na fi aa\n")
+  write_file("{version}/samples.txt", samples)
 }
 
 // Runs a scene on a machine where 1.0 has been shipped, and there's a build of each kind.
@@ -62,9 +70,8 @@ test "a character that's back at another width is only shipped on request" with 
 
 test "every kind of measurement comes back from the archive" with scenarios {
   with_builds(() => {
-    write_build("3", kerning: "left @l = a f\nright @r = i z\n@l @r -1\n@l a -2\nz @r -3\nf_i a 4")
-    write_file("3/ligatures.txt", "f_i 3")
-    write_file("3/font.txt", "name Säntis\nversion 3\nunits-per-em 2048")
+    kerning = "left @l = a f\nright @r = i z\n@l @r -1\n@l a -2\nz @r -3\nf_i a 4"
+    write_build("3", kerning: kerning, ligatures: "f_i 3", units_per_em: 2048)
     expect run_command("ship 3 --breaking").exit_code == 0
     expect headline("check 3") == "0 Säntis 3 is a fix: no measurement has changed since 3."
     expect headline("check 1.0")
@@ -80,8 +87,7 @@ test "a release that an earlier version saved is still found, and means the same
   with_builds(() => {
     write_file("releases/a%2Eb%2F50%25/0001.json", saved_earlier)
     kerning = "f i -1\nf f -2\ni i -3\nf_i f 4"
-    write_build("2", widths: "space 1\nf 2\ni 3", kerning: kerning, name: "A.B/50%")
-    write_file("2/ligatures.txt", "f_i 4")
+    write_build("2", "space 1\nf 2\ni 3", kerning, name: "A.B/50%", ligatures: "f_i 4")
     expect headline("check 2") == "0 A.B/50% 2 is a fix: no measurement has changed since 1."
   })
 }
@@ -404,7 +410,7 @@ test "check gives each verdict with its reason" with scenarios {
 
 test "check says what the samples leave untried" with scenarios {
   with_builds(() => {
-    write_file("1.0.1/samples.txt", "== Test | 1pt | 1pt\naß")
+    write_build("1.0.1", kerning: "z z -1", samples: "== Test | 1pt | 1pt\naß")
     expected = """
       In no sample, and could still move a customer's line breaks
         spacing of z before z: 0 → -1
@@ -421,13 +427,10 @@ test "check lists a new ligature's spacing that no sample tries" with scenarios 
   scenarios.run(main, autostart: false, () => {
     widths = "space 250\nT 600\na 500\nf 300\ni 200\n"
     kerning = "T a -100\ni a -100\ni T -40\nT f -30\n"
-    write_build("1.0", widths, kerning, "Alp")
-    write_build("1.1", widths, "{kerning}T f_i -30\na f_i 20\n", "Alp")
-    write_file("1.1/ligatures.txt", "f_i 500\n")
-    for version in ["1.0", "1.1"] {
-      write_file("{version}/samples.txt", "== L | 10pt | 100mm\nfi fiT\n")
-    }
-
+    samples = "== L | 10pt | 100mm\nfi fiT\n"
+    write_build("1.0", widths, kerning, "Alp", samples: samples)
+    joined = "{kerning}T f_i -30\na f_i 20\n"
+    write_build("1.1", widths, joined, "Alp", ligatures: "f_i 500\n", samples: samples)
     expect run_command("ship 1.0 --first").exit_code == 0
     expected = """
       Alp 1.1 is an addition: it adds 1 glyph, and reflows no sample.
@@ -524,10 +527,21 @@ const plain = "== Plain | 10pt | 30pt\noo oo oo\n"
 const tight = "== Tight | 10pt | 23pt\nTa Ta Ta\n"
 
 // At 10pt, "Ta Ta" fits in 23pt if T before a is spaced by -100, and not if it's spaced by -20.
-fn write_alp(version: Str, spacing: Int, samples: Str) {
-  write_build(version, "space 250\nT 600\na 500\no 500\n", "T a {spacing}\n")
-  write_file("{version}/font.txt", "name Alp\nversion {version}\nunits-per-em 1000\n")
-  write_file("{version}/samples.txt", samples)
+fn write_alp(version: Str, spacing: Int, samples: Str, ligatures: Str = "", more_pairs: Str = "") {
+  widths = "space 250\nT 600\na 500\no 500\n"
+  write_build(version, widths, "T a {spacing}\n{more_pairs}", "Alp", ligatures, 1000, samples)
+}
+
+// Alp 1.0, with T before a at -100, as an earlier version of the program saved it.
+fn alp_saved_earlier(samples_json: Str?) -> Text {
+  samples_field = if samples_json is some(list) { `,"samples":` + list } else { "" }
+  `{"name":"Alp","verdict":"addition","notes":["Alp 1.0: the first release","",`
+    + `"It has 4 characters and 0 ligatures."],"release":{"version":"1.0","font":{`
+    + `"units_per_em":1000,"widths":{" ":250,"T":600,"a":500,"o":500},"kerning":{`
+    + `"left_groups":{},"right_groups":{},"glyph_rules":{"T":{"by_glyph":{"a":-100},`
+    + `"by_group":{}}},"group_rules":{}}}`
+    + samples_field
+    + `}}`
 }
 
 const tight_trace = """
@@ -632,8 +646,7 @@ test "a saved sample is traced after the build's, without the paragraphs that re
 test "a saved sample tries its pairs and ligatures, and has its stand-ins named" with scenarios {
   scenarios.run(main, autostart: false, () => {
     write_alp("1.0", -100, "== Wide | 10pt | 99pt\nTa aa ß")
-    write_alp("1.1", -20, plain)
-    write_file("1.1/ligatures.txt", "a_a 900\nT_T 900")
+    write_alp("1.1", -20, plain, ligatures: "a_a 900\nT_T 900")
     expect run_command("ship 1.0 --first").exit_code == 0
     expected = """
       In no sample, and could still move a customer's line breaks
@@ -653,11 +666,7 @@ test "a saved sample tries its pairs and ligatures, and has its stand-ins named"
 
 test "a release that was saved without samples has none, and is never rewritten" with scenarios {
   scenarios.run(main, autostart: false, () => {
-    saved = `{"name":"Alp","verdict":"addition","notes":["Alp 1.0: the first release","",`
-      + `"It has 4 characters and 0 ligatures."],"release":{"version":"1.0","font":{`
-      + `"units_per_em":1000,"widths":{" ":250,"T":600,"a":500,"o":500},"kerning":{`
-      + `"left_groups":{},"right_groups":{},"glyph_rules":{"T":{"by_glyph":{"a":-100},`
-      + `"by_group":{}}},"group_rules":{}}}}}`
+    saved = alp_saved_earlier(none)
     write_file("releases/alp/0001.json", saved)
     write_alp("1.1", -20, plain)
     expected = """
@@ -716,14 +725,11 @@ test "a line with only a direction mark ends a paragraph" with scenarios {
 
 test "samples that were misread when they were shipped are set as they were saved" with scenarios {
   scenarios.run(main, autostart: false, () => {
-    saved = `{"name":"Alp","verdict":"addition","notes":[],"release":{"version":"1.0","font":{`
-      + `"units_per_em":1000,"widths":{" ":250,"T":600,"a":500,"o":500},"kerning":{`
-      + `"left_groups":{},"right_groups":{},"glyph_rules":{"T":{"by_glyph":{"a":-100},`
-      + `"by_group":{}}},"group_rules":{}}},"samples":[{"title":"A",`
-      + `"size":{"amount":10.00,"unit":"pt"},"column":{"amount":100.00,"unit":"mm"},"paragraphs":[`
+    misread = `[{"title":"A","size":{"amount":10.00,"unit":"pt"},`
+      + `"column":{"amount":100.00,"unit":"mm"},"paragraphs":[`
       + `{"number":1,"words":["aaaa"]},{"number":2,"words":["\u001a==","B","|","10pt","|","23pt",`
-      + `"aaaa","\u200f","Ta","Ta"]},{"number":3,"words":["\u200f"]}]}]}}`
-    write_file("releases/alp/0001.json", saved)
+      + `"aaaa","\u200f","Ta","Ta"]},{"number":3,"words":["\u200f"]}]}]`
+    write_file("releases/alp/0001.json", alp_saved_earlier(misread))
     write_alp(
       "1.1",
       -20,
@@ -824,8 +830,8 @@ test "a range that moves is summed up, and its narrowest column that moves is tr
 test "a summary has five stretches, and every paragraph's causes by their counts" with scenarios {
   scenarios.run(main, autostart: false, () => {
     write_alp("1.0", -100, plain)
-    write_alp("1.1", -20, "== Proof | 10pt | 7mm..25mm\noo ao oo Tao\n\nTa oo Ta ao Ta oo\n")
-    write_file("1.1/kerning.txt", "T a -20\no o -30\na o 40\n")
+    samples = "== Proof | 10pt | 7mm..25mm\noo ao oo Tao\n\nTa oo Ta ao Ta oo\n"
+    write_alp("1.1", -20, samples, more_pairs: "o o -30\na o 40\n")
     expect run_command("ship 1.0 --first").exit_code == 0
     expected = """
       Alp 1.1 is a breaking change: it respaces 3 pairs, and reflows 1 sample.
@@ -942,9 +948,9 @@ test "a range that doesn't move prints nothing, and a bad one is refused" with s
 const round_widths = "space 250\nT 600\na 500\ne 500\no 500\n"
 
 fn write_round(version: Str, rules: Str, widths: Str = round_widths) {
-  write_build(version, widths, "right @round = a e o\n{rules}\n")
-  write_file("{version}/font.txt", "name Alp\nversion {version}\nunits-per-em 1000\n")
-  write_file("{version}/samples.txt", "== Tight | 10pt | 23pt\nTa Ta\n")
+  kerning = "right @round = a e o\n{rules}\n"
+  samples = "== Tight | 10pt | 23pt\nTa Ta\n"
+  write_build(version, widths, kerning, "Alp", units_per_em: 1000, samples: samples)
 }
 
 test "slight respacing is left out of the notes that are drafted, shipped and kept" with scenarios {
@@ -1065,11 +1071,8 @@ fn Draft.sketch(self) -> Sketch {
 
 fn Draft.write(self, version: Str) {
   (widths, ligatures, kerning) = @sketch().tables()
-  write_build(version, widths, kerning)
-  write_file("{version}/font.txt", "name Säntis\nversion {version}\nunits-per-em 16\n")
-  write_file("{version}/ligatures.txt", ligatures)
-  samples = @probes.map(((probe, column)) => "== Test | 16pt | {column}pt\n{probe.text}\n")
-  write_file("{version}/samples.txt", samples.join(""))
+  samples = @probes.map(((probe, column)) => "== Test | 16pt | {column}pt\n{probe.text}\n").join("")
+  write_build(version, widths, kerning, ligatures: ligatures, units_per_em: 16, samples: samples)
 }
 
 // Sets every paragraph of the drafts with the plain typesetter, and leaves none out.
