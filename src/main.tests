@@ -4,40 +4,14 @@ import server/scenarios {
   CommandResult, check_all_or_nothing, check_concurrent, read_file, remove_file, run_command,
   write_file,
 }
-import ./sketches { Sketch, SmallSpacing }
-
-const letters = "space 1\na 2\nf 2\ni 2\nz 2\n"
-
-// The folder is named after the version. The default sample's first line is exactly full.
-fn write_build(
-  version: Str,
-  widths: Str = letters,
-  kerning: Str = "",
-  name: Str = "Säntis",
-  ligatures: Str = "",
-  units_per_em: Int = 100,
-  samples: Str = "== Test | 100pt | 7pt\na fi aa\n",
-) {
-  write_file("{version}/font.txt", "name {name}\nversion {version}\nunits-per-em {units_per_em}\n")
-  write_file("{version}/widths.txt", widths)
-  write_file("{version}/ligatures.txt", ligatures)
-  write_file("{version}/kerning.txt", kerning)
-  write_file("{version}/samples.txt", samples)
+import ./end_to_end/builds {
+  alp_saved_earlier, letters, plain, with_builds, write_alp, write_build,
 }
+import ./end_to_end/drafts { Draft, reflows_any }
 
-// Runs a scene on a machine where 1.0 has been shipped, and there's a build of each kind.
-fn with_builds(scene: fn()) {
-  scenarios.run(main, autostart: false, () => {
-    write_build("1.0")
-    write_build("1.0.1", kerning: "z z -1")
-    write_build("1.1", widths: "{letters}b 2")
-    write_build("2.0", kerning: "f i 1")
-    expect run_command("ship 1.0 --first").exit_code == 0
-    scene()
-  })
-}
+pub fn on_machine(scene: fn()) { scenarios.run(main, autostart: false, scene) }
 
-fn refused(message: Str) -> CommandResult {
+pub fn refused(message: Str) -> CommandResult {
   CommandResult { exit_code: 2, stderr: "reflow: {message}\n" }
 }
 
@@ -169,9 +143,9 @@ test "a damaged archive is never taken for a shorter one" with scenarios {
   })
 }
 
-fn saved_text(path: Str) -> Text { read_file(path) else panic("it was shipped") }
+pub fn saved_text(path: Str) -> Text { read_file(path) else panic("it was shipped") }
 
-fn damage(message: Str) -> CommandResult { refused("the archive is damaged: {message}") }
+pub fn damage(message: Str) -> CommandResult { refused("the archive is damaged: {message}") }
 
 test "another font's release is never taken for this one's" with scenarios {
   with_builds(() => {
@@ -383,7 +357,7 @@ test "check traces a moved break, exits with 1 and saves nothing" with scenarios
   })
 }
 
-fn headline(arguments: Str) -> Text {
+pub fn headline(arguments: Str) -> Text {
   outcome = run_command(arguments)
   "{outcome.exit_code} {outcome.stdout.lines()[0]}"
 }
@@ -424,7 +398,7 @@ test "check says what the samples leave untried" with scenarios {
 }
 
 test "check lists a new ligature's spacing that no sample tries" with scenarios {
-  scenarios.run(main, autostart: false, () => {
+  on_machine(() => {
     widths = "space 250\nT 600\na 500\nf 300\ni 200\n"
     kerning = "T a -100\ni a -100\ni T -40\nT f -30\n"
     samples = "== L | 10pt | 100mm\nfi fiT\n"
@@ -523,26 +497,7 @@ test "a version that's been shipped gets no new notes, and check says so" with s
   })
 }
 
-const plain = "== Plain | 10pt | 30pt\noo oo oo\n"
 const tight = "== Tight | 10pt | 23pt\nTa Ta Ta\n"
-
-// At 10pt, "Ta Ta" fits in 23pt if T before a is spaced by -100, and not if it's spaced by -20.
-fn write_alp(version: Str, spacing: Int, samples: Str, ligatures: Str = "", more_pairs: Str = "") {
-  widths = "space 250\nT 600\na 500\no 500\n"
-  write_build(version, widths, "T a {spacing}\n{more_pairs}", "Alp", ligatures, 1000, samples)
-}
-
-// Alp 1.0, with T before a at -100, as an earlier version of the program saved it.
-fn alp_saved_earlier(samples_json: Str?) -> Text {
-  samples_field = if samples_json is some(list) { `,"samples":` + list } else { "" }
-  `{"name":"Alp","verdict":"addition","notes":["Alp 1.0: the first release","",`
-    + `"It has 4 characters and 0 ligatures."],"release":{"version":"1.0","font":{`
-    + `"units_per_em":1000,"widths":{" ":250,"T":600,"a":500,"o":500},"kerning":{`
-    + `"left_groups":{},"right_groups":{},"glyph_rules":{"T":{"by_glyph":{"a":-100},`
-    + `"by_group":{}}},"group_rules":{}}}`
-    + samples_field
-    + `}}`
-}
 
 const tight_trace = """
       was  1 | Ta Ta
@@ -556,7 +511,7 @@ const tight_trace = """
   """
 
 test "dropping a sample doesn't hide a reflow from an earlier release" with scenarios {
-  scenarios.run(main, autostart: false, () => {
+  on_machine(() => {
     write_alp("1.0", -100, plain)
     write_alp("2.0", -20, plain + tight)
     write_alp("2.1", -20, plain)
@@ -601,7 +556,7 @@ test "dropping a sample doesn't hide a reflow from an earlier release" with scen
 const proof_sheet = "== Proof | 10pt | 23pt 40pt\nTa Ta Ta\n\noo oo oo\n\nTa oo Ta\n"
 
 test "deleting or rewording a sample doesn't let a breaking build ship" with scenarios {
-  scenarios.run(main, autostart: false, () => {
+  on_machine(() => {
     write_alp("1.0", -100, proof_sheet)
     write_alp("1.1", -20, each(plain, proof_sheet.replace("Ta", "To")))
     expect run_command("ship 1.0 --first").exit_code == 0
@@ -614,7 +569,7 @@ test "deleting or rewording a sample doesn't let a breaking build ship" with sce
 
 test "a saved sample is traced after the build's, without the paragraphs that repeat"
     with scenarios {
-  scenarios.run(main, autostart: false, () => {
+  on_machine(() => {
     write_alp("1.0", -100, proof_sheet)
     write_alp("1.1", -20, "== Short | 10.0pt | 23.00pt\nTa Ta Ta\n")
     expect run_command("ship 1.0 --first").exit_code == 0
@@ -644,7 +599,7 @@ test "a saved sample is traced after the build's, without the paragraphs that re
 }
 
 test "a saved sample tries its pairs and ligatures, and has its stand-ins named" with scenarios {
-  scenarios.run(main, autostart: false, () => {
+  on_machine(() => {
     write_alp("1.0", -100, "== Wide | 10pt | 99pt\nTa aa ß")
     write_alp("1.1", -20, plain, ligatures: "a_a 900\nT_T 900")
     expect run_command("ship 1.0 --first").exit_code == 0
@@ -665,7 +620,7 @@ test "a saved sample tries its pairs and ligatures, and has its stand-ins named"
 }
 
 test "a release that was saved without samples has none, and is never rewritten" with scenarios {
-  scenarios.run(main, autostart: false, () => {
+  on_machine(() => {
     saved = alp_saved_earlier(none)
     write_file("releases/alp/0001.json", saved)
     write_alp("1.1", -20, plain)
@@ -692,7 +647,7 @@ test "a release that was saved without samples has none, and is never rewritten"
 
 // In 1.1, "Ta Ta" moves only if the lines before it make it a paragraph of its own, in 23pt.
 fn with_lines_before_ta(lines: Str, scene: fn()) {
-  scenarios.run(main, autostart: false, () => {
+  on_machine(() => {
     write_alp("1.0", -100, plain)
     write_alp("1.1", -20, "== A | 10pt | 100mm\naaaa\n\n{lines}\nTa Ta\n")
     expect run_command("ship 1.0 --first").exit_code == 0
@@ -724,7 +679,7 @@ test "a line with only a direction mark ends a paragraph" with scenarios {
 }
 
 test "samples that were misread when they were shipped are set as they were saved" with scenarios {
-  scenarios.run(main, autostart: false, () => {
+  on_machine(() => {
     misread = `[{"title":"A","size":{"amount":10.00,"unit":"pt"},`
       + `"column":{"amount":100.00,"unit":"mm"},"paragraphs":[`
       + `{"number":1,"words":["aaaa"]},{"number":2,"words":["\u001a==","B","|","10pt","|","23pt",`
@@ -773,7 +728,7 @@ const exact_trace = """
 
 test "a range that moves is summed up, and its narrowest column that moves is traced"
     with scenarios {
-  scenarios.run(main, autostart: false, () => {
+  on_machine(() => {
     write_alp("1.0", -100, tight_range)
     write_alp("1.1", -20, tight_range)
     expect run_command("ship 1.0 --first").exit_code == 0
@@ -828,7 +783,7 @@ test "a range that moves is summed up, and its narrowest column that moves is tr
 }
 
 test "a summary has five stretches, and every paragraph's causes by their counts" with scenarios {
-  scenarios.run(main, autostart: false, () => {
+  on_machine(() => {
     write_alp("1.0", -100, plain)
     samples = "== Proof | 10pt | 7mm..25mm\noo ao oo Tao\n\nTa oo Ta ao Ta oo\n"
     write_alp("1.1", -20, samples, more_pairs: "o o -30\na o 40\n")
@@ -895,7 +850,7 @@ test "a summary has five stretches, and every paragraph's causes by their counts
 }
 
 test "a range is saved as its ends, and later builds are set in it" with scenarios {
-  scenarios.run(main, autostart: false, () => {
+  on_machine(() => {
     write_alp("1.0", -100, tight_range)
     write_alp("1.1", -20, "== Plain | 10pt | 30pt\nTa Ta Ta\n")
     write_alp("1.2", -20, plain)
@@ -922,7 +877,7 @@ test "a range is saved as its ends, and later builds are set in it" with scenari
 }
 
 test "a range that doesn't move prints nothing, and a bad one is refused" with scenarios {
-  scenarios.run(main, autostart: false, () => {
+  on_machine(() => {
     write_alp("1.0", -100, plain)
     write_alp("1.1", -20, "== Near | 10pt | 20pt..22.49pt 24.1pt..34.99pt\nTa Ta Ta\n")
     expect run_command("ship 1.0 --first").exit_code == 0
@@ -954,7 +909,7 @@ fn write_round(version: Str, rules: Str, widths: Str = round_widths) {
 }
 
 test "slight respacing is left out of the notes that are drafted, shipped and kept" with scenarios {
-  scenarios.run(main, autostart: false, () => {
+  on_machine(() => {
     drift = "T e -102\na T 2\no T -3"
     write_round("1.0", "T @round -100")
     write_round("1.1", "T @round -140\n{drift}")
@@ -1049,44 +1004,10 @@ test "check doesn't know --omit-spacing" with scenarios {
   })
 }
 
-// Each has one break, which depends on how its own pair is spaced and on the column.
-table Probe | text: Str {
-  aa        | "aa aa"
-  fa        | "fa fa"
-  ai        | "ai ai"
-}
-
-type ProbeColumn = Int where 17 <= it <= 23
-
-// Builds differ only in their spacing, so nothing but a sample can make one breaking.
-data Draft { spacings: [SmallSpacing; 3], probes: [(Probe, ProbeColumn); 2] }
-
-fn Draft.sketch(self) -> Sketch {
-  Sketch {}.edited([
-    :space_pair(:a, :a, @spacings[0]),
-    :space_pair(:f, :a, @spacings[1]),
-    :space_pair(:a, :i, @spacings[2]),
-  ])
-}
-
-fn Draft.write(self, version: Str) {
-  (widths, ligatures, kerning) = @sketch().tables()
-  samples = @probes.map(((probe, column)) => "== Test | 16pt | {column}pt\n{probe.text}\n").join("")
-  write_build(version, widths, kerning, ligatures: ligatures, units_per_em: 16, samples: samples)
-}
-
-// Sets every paragraph of the drafts with the plain typesetter, and leaves none out.
-fn reflows_any(was: Sketch, now: Sketch, drafts: [Draft]) -> Bool {
-  drafts.any(draft => draft.probes.any(((probe, column)) => {
-    words = probe.text.words().map(word => "{word}")
-    was.set(words, column, now) != now.set(words, column, was)
-  }))
-}
-
 test "a build is breaking from just the releases in which a paragraph, new or shipped, moves" (
   drafts: [Draft; 4],
 ) with scenarios {
-  scenarios.run(main, autostart: false, () => {
+  on_machine(() => {
     for at, draft in drafts { draft.write("{at}") }
     expect run_command("ship 0 --first").exit_code == 0
     for at in 1..drafts.size {
@@ -1112,7 +1033,7 @@ test "a version that's taken is refused by notes, and adds just a line to check"
   measured_as: DraftNumber,
   version: DraftNumber,
 ) with scenarios {
-  scenarios.run(main, autostart: false, () => {
+  on_machine(() => {
     for at in 0..3 {
       drafts[at].write("{at}")
       expect run_command("ship {at} {if at == 0 { "--first" } else { "--breaking" }}").exit_code
@@ -1141,7 +1062,7 @@ test "--omit-spacing changes neither what's accepted nor anything saved but the 
   drafts: [Draft; 2],
   is_breaking_allowed: Bool,
 ) with scenarios {
-  scenarios.run(main, autostart: false, () => {
+  on_machine(() => {
     option = "--omit-spacing {each(2, 65_535)}"
     flag = if is_breaking_allowed { " --breaking" } else { "" }
     for at, draft in drafts {
