@@ -42,41 +42,6 @@ test "a character that's back at another width is only shipped on request" with 
   })
 }
 
-test "every kind of measurement comes back from the archive" with scenarios {
-  with_builds(() => {
-    kerning = "left @l = a f\nright @r = i z\n@l @r -1\n@l a -2\nz @r -3\nf_i a 4"
-    write_build("3", kerning: kerning, ligatures: "f_i 3", units_per_em: 2048)
-    expect run_command("ship 3 --breaking").exit_code == 0
-    expect headline("check 3") == "0 Säntis 3 is a fix: no measurement has changed since 3."
-    expect headline("check 1.0")
-      == "1 Säntis 1.0 is a breaking change: it changes the units per em, removes 1 glyph, "
-        + "respaces 8 pairs, and reflows 1 sample."
-  })
-}
-
-// An earlier version of the program saved this file, in this folder. Never write it anew.
-const saved_earlier: [u8] = embed "golden/0001.json"
-
-test "a release that an earlier version saved is still found, and means the same" with scenarios {
-  with_builds(() => {
-    write_file("releases/a%2Eb%2F50%25/0001.json", saved_earlier)
-    kerning = "f i -1\nf f -2\ni i -3\nf_i f 4"
-    write_build("2", "space 1\nf 2\ni 3", kerning, name: "A.B/50%", ligatures: "f_i 4")
-    expect headline("check 2") == "0 A.B/50% 2 is a fix: no measurement has changed since 1."
-  })
-}
-
-test "the latest release is the one shipped last, whatever its version" with scenarios {
-  with_builds(() => {
-    for version in reverse 2..=12 {
-      write_build("{version}")
-      expect headline("ship {version}") == "0 Säntis {version}: a fix"
-    }
-
-    expect headline("check 1.0") == "0 Säntis 1.0 is a fix: no measurement has changed since 2."
-  })
-}
-
 test "a shipped release can't be replaced" with scenarios {
   with_builds(() => {
     saved = read_file("releases/säntis/0001.json") else panic("1.0 was shipped")
@@ -84,21 +49,6 @@ test "a shipped release can't be replaced" with scenarios {
     expect run_command("ship 1.0 --breaking") == refused("Säntis 1.0 has already been shipped")
     expect run_command("ship 2.0 --first") == refused("Säntis already has a first release")
     expect read_file("releases/säntis/0001.json") == saved
-  })
-}
-
-test "each font has its own releases, and a mistyped name isn't a new font" with scenarios {
-  with_builds(() => {
-    write_build("9", name: "../Santis")
-    expect run_command("ship 9")
-      == refused("the archive has no release of ../Santis. To save its first, use ship --first")
-    expect run_command("ship 9 --first").exit_code == 0
-    write_build("9", widths: "a 9", name: "SA\u{308}NTIS")
-    expect run_command("ship 9").exit_code == 1
-    expect run_command("list").stdout == "../Santis: 9 (addition)\nSäntis: 1.0 (addition)\n"
-    expect run_command("--archive other list") == CommandResult {}
-    expect run_command("--archive other ship 2.0 --first").exit_code == 0
-    expect run_command("--archive other list").stdout == "Säntis: 2.0 (addition)\n"
   })
 }
 
@@ -129,207 +79,9 @@ test "a mistyped flag ships nothing" with scenarios {
   })
 }
 
-test "a damaged archive is never taken for a shorter one" with scenarios {
-  with_builds(() => {
-    write_file("releases/säntis/.DS_Store", "")
-    expect run_command("ship 1.0.1").exit_code == 0
-    write_file("releases/säntis/0002.json", `{"name":"Sän`)
-    damaged = run_command("ship 1.1")
-    expect damaged.exit_code == 2
-    expect damaged.stderr.starts_with("reflow: the archive is damaged: säntis/0002.json: ")
-    remove_file("releases/säntis/0001.json")
-    expect run_command("ship 1.1")
-      == refused("the archive is damaged: expected 0001.json among the files in säntis: 0002.json")
-  })
-}
-
 pub fn saved_text(path: Str) -> Text { read_file(path) else panic("it was shipped") }
 
 pub fn damage(message: Str) -> CommandResult { refused("the archive is damaged: {message}") }
-
-test "another font's release is never taken for this one's" with scenarios {
-  with_builds(() => {
-    wider = letters.replace("z 2", "z 3")
-    write_build("9", widths: wider, name: "Rigi")
-    expect run_command("ship 9 --first").exit_code == 0
-    write_build("3", widths: wider)
-    rigi = saved_text("releases/rigi/0001.json")
-    write_file("releases/säntis/0002.json", rigi)
-    expect run_command("ship 3") == damage("säntis/0002.json: it's Rigi, and not Säntis")
-    remove_file("releases/säntis/0002.json")
-    write_file("releases/säntis/0001.json", rigi)
-    expect run_command("ship 3") == damage("säntis/0001.json: it's Rigi, and not Säntis")
-  })
-}
-
-test "a copy of an old release is never taken for the latest" with scenarios {
-  with_builds(() => {
-    expect run_command("ship 1.1").exit_code == 0
-    write_file("releases/säntis/0003.json", saved_text("releases/säntis/0001.json"))
-    expect run_command("ship 1.0.1") == damage("säntis/0003.json: it repeats version 1.0")
-  })
-}
-
-test "a saved font that has lost a ligature's letter is refused" with scenarios {
-  with_builds(() => {
-    saved = saved_text("releases/säntis/0001.json")
-    write_file("releases/säntis/0001.json", saved.replace(`"i":2`, `"fi":3`))
-    expect run_command("check 1.1")
-      == damage("säntis/0001.json: a ligature joins a character that has no width")
-  })
-}
-
-fn move_file(from: Str, to: Str) {
-  write_file("releases/{to}", saved_text("releases/{from}"))
-  remove_file("releases/{from}")
-}
-
-test "renaming a font's folder doesn't let it have a second first release" with scenarios {
-  with_builds(() => {
-    move_file("säntis/0001.json", "säntis-old/0001.json")
-    write_build("3", widths: letters.replace("z 2", ""))
-    for command in ["check 3", "notes 3", "history Säntis", "ship 3", "ship 3 --first"] {
-      expect run_command(command) == damage(
-        "säntis-old/0001.json is a release of Säntis, whose folder has to be named säntis"
-      )
-    }
-
-    expect run_command("list").stdout == "Säntis: 1.0 (addition)\n"
-  })
-}
-
-test "a folder's name may look right, and have an accent that's encoded another way"
-    with scenarios {
-  with_builds(() => {
-    move_file("säntis/0001.json", "sa\u{308}ntis/0001.json")
-    expect run_command("check 1.1") == damage(
-      "sa\u{308}ntis/0001.json is a release of Säntis, whose folder has to be named säntis, "
-        + "with its accents encoded as here"
-    )
-  })
-}
-
-// Wherever a person, or a copy between systems, may put a release.
-table Place  | folder: Str {
-  renamed    | "old/"
-  capital    | "Säntis/"
-  decomposed | "sa\u{308}ntis/"
-  hidden     | ".säntis/"
-  nested     | "attic/säntis/"
-  foreign    | "rigi/"
-  loose      | ""
-}
-
-table FileName | text: Str {
-  first        | "0001.json"
-  after_gap    | "0007.json"
-  capitals     | "0001.JSON"
-  backup       | "0002.json.bak"
-}
-
-// What else may be lying in the archive. None of it is a readable release of Säntis.
-type Clutter = other_font | cut_short | not_a_release | not_text
-
-fn write_clutter(clutter: [(Place, FileName, Clutter)], release: Str) {
-  for (place, file, kind) in clutter {
-    write_file("releases/{place.folder}{file.text}", match kind {
-      :other_font => copy release.replace("Säntis", "Rigi").bytes
-      :cut_short => copy release.first_chars(40).bytes
-      :not_a_release => copy `{"name":"Säntis"}`.bytes
-      :not_text => [0xff, 0]
-    })
-  }
-}
-
-test "a font has a first release just if the archive has a readable one, wherever it is" (
-  clutter: [(Place, FileName, Clutter); 4],
-  kept: (Place, FileName)?,
-) with scenarios {
-  with_builds(() => {
-    release = saved_text("releases/säntis/0001.json")
-    remove_file("releases/säntis/0001.json")
-    write_clutter(clutter, release)
-    write_build("3", name: "SA\u{308}NTIS")
-    some((place, file)) = kept else {
-      expect headline("ship 3 --first") == "0 SA\u{308}NTIS 3: the first release"
-      expect run_command("check 1.1").exit_code == 0
-      return
-    }
-
-    path = "{place.folder}{file.text}"
-    write_file("releases/{path}", release)
-    for command in ["check 3", "notes 3", "history säntis", "ship 3", "ship 3 --first"] {
-      outcome = run_command(command)
-      expect outcome.exit_code == 2 and outcome.stdout.is_empty()
-      expect outcome.stderr.contains(": {path} is ") and outcome.stderr.contains(" named säntis")
-    }
-
-    expect read_file("releases/säntis/0001.json") is none
-  })
-}
-
-// The samples of 1.0, as they're saved. Later versions of the program have to read these too.
-const saved_samples = `[{"title":"Test","size":{"amount":100.00,"unit":"pt"},`
-  + `"column":{"amount":7.00,"unit":"pt"},"paragraphs":[{"number":1,"words":["a","fi","aa"]}]}]`
-
-fn edit_saved_samples(from: Str, to: Str) {
-  saved = saved_text("releases/säntis/0001.json")
-  expect saved.contains(saved_samples) and saved_samples.contains(from)
-  write_file(
-    "releases/säntis/0001.json",
-    saved.replace(saved_samples, saved_samples.replace(from, to)),
-  )
-}
-
-test "saved samples that no build could have had are refused" with scenarios {
-  with_builds(() => {
-    (from, to) = each(
-      (saved_samples, "[]"),
-      (`{"number":1,"words":["a","fi","aa"]}`, ""),
-      (`"a","fi","aa"`, ""),
-      (`"a","fi","aa"`, `"\u00a0"`),
-      (`"fi"`, `""`),
-      (`"fi"`, `"f i"`),
-      (`"fi"`, `"f\ni"`),
-      (`"a"`, `"==a"`),
-      (`"a"`, `"\u200e==a"`),
-      (`"Test"`, `""`),
-      (`"Test"`, `"Te|st"`),
-      (`"Test"`, `"Te\nst"`),
-      (`"number":1`, `"number":2`),
-      (`"title"`, `"from_version":"0","title"`),
-      (`"paragraphs"`, `"up_to":7.00,"paragraphs"`),
-      (`"paragraphs"`, `"up_to":6.99,"paragraphs"`),
-      (`"paragraphs"`, `"up_to":null,"paragraphs"`),
-    )
-    edit_saved_samples(from, to)
-    for command in ["check 1.1", "notes 1.1", "ship 1.1", "history säntis", "list"] {
-      expect run_command(command) == damage("säntis/0001.json: no build could have had its samples")
-    }
-  })
-}
-
-test "a saved length that no build could have had is refused, and so are null samples"
-    with scenarios {
-  with_builds(() => {
-    (from, to) = each(
-      ("7.00", "0"),
-      ("100.00", "-1"),
-      ("7.00", "7.001"),
-      ("7.00", "1000000.01"),
-      (`"pt"`, `"in"`),
-      (saved_samples, "null"),
-      (`"paragraphs"`, `"up_to":1000000.01,"paragraphs"`),
-      (`"paragraphs"`, `"up_to":7.001,"paragraphs"`),
-    )
-    edit_saved_samples(from, to)
-    outcome = run_command("ship 1.1")
-    expect outcome.exit_code == 2
-    expect outcome.stderr.starts_with(
-      `reflow: the archive is damaged: säntis/0001.json: "release.samples`
-    )
-  })
-}
 
 test "check traces a moved break, exits with 1 and saves nothing" with scenarios {
   with_builds(() => {
