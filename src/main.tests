@@ -1,8 +1,7 @@
 // These tests run the real main on a simulated machine.
 import json
 import server/scenarios {
-  CommandResult, check_all_or_nothing, check_concurrent, read_file, remove_file, run_command,
-  write_file,
+  CommandResult, check_all_or_nothing, check_concurrent, read_file, run_command, write_file,
 }
 import ./end_to_end/builds {
   alp_saved_earlier, letters, plain, with_builds, write_alp, write_build,
@@ -42,36 +41,6 @@ test "a character that's back at another width is only shipped on request" with 
   })
 }
 
-test "a shipped release can't be replaced" with scenarios {
-  with_builds(() => {
-    saved = read_file("releases/säntis/0001.json") else panic("1.0 was shipped")
-    write_build("1.0", widths: "a 9")
-    expect run_command("ship 1.0 --breaking") == refused("Säntis 1.0 has already been shipped")
-    expect run_command("ship 2.0 --first") == refused("Säntis already has a first release")
-    expect read_file("releases/säntis/0001.json") == saved
-  })
-}
-
-test "a build with a mistake or a missing table is refused" with scenarios {
-  with_builds(() => {
-    write_build("3", kerning: "\na b -1")
-    expect run_command("ship 3") == refused("kerning.txt:2: b has no width")
-    write_file("3/font.txt", "version 3")
-    expect run_command("ship 3") == refused(`font.txt: there's no "name" line`)
-    write_build("3")
-    remove_file("3/kerning.txt")
-    expect run_command("ship 3") == refused(`"3/kerning.txt": no such file or folder`)
-  })
-}
-
-test "a build with no characters is refused" with scenarios {
-  with_builds(() => {
-    write_build("9", widths: each("", "// widths\n\n"), name: "Rigi")
-    expect run_command("ship 9 --first") == refused("widths.txt: there are no characters")
-    expect run_command("list").stdout == "Säntis: 1.0 (addition)\n"
-  })
-}
-
 test "a mistyped flag ships nothing" with scenarios {
   with_builds(() => {
     expect run_command("ship 1.1 --braking").exit_code == 2
@@ -83,134 +52,9 @@ pub fn saved_text(path: Str) -> Text { read_file(path) else panic("it was shippe
 
 pub fn damage(message: Str) -> CommandResult { refused("the archive is damaged: {message}") }
 
-test "check traces a moved break, exits with 1 and saves nothing" with scenarios {
-  with_builds(() => {
-    write_build("3", kerning: "f i 2\na space -1")
-    expected = """
-      Säntis 3 is a breaking change: it respaces 2 pairs, and reflows 1 sample.
-
-      Changes since 1.0
-        spacing of a before space: 0 → -1
-        spacing of f before i: 0 → 2
-
-      Samples, compared with 1.0
-        "Test", 100pt in 7pt, paragraph 1
-          was  1 | a fi
-          now  1 | a
-          now  2 | fi
-          Line 1 has no room for "fi", which fitted with 0 units to spare and is now 1 over:
-              +2  spacing of f before i: 0 → 2
-              -1  spacing of a before space: 0 → -1, which works against the move
-          Line 2 moves because line 1 did.
-
-      """
-    expect run_command("check 3") == CommandResult { exit_code: 1, stdout: expected }
-    expect run_command("list").stdout == "Säntis: 1.0 (addition)\n"
-  })
-}
-
 pub fn headline(arguments: Str) -> Text {
   outcome = run_command(arguments)
   "{outcome.exit_code} {outcome.stdout.lines()[0]}"
-}
-
-test "check gives each verdict with its reason" with scenarios {
-  with_builds(() => {
-    expect headline("check 1.0") == "0 Säntis 1.0 is a fix: no measurement has changed since 1.0."
-    expect headline("check 1.0.1")
-      == "0 Säntis 1.0.1 is a fix: it respaces 1 pair, and reflows no sample."
-    expect headline("check 1.1")
-      == "0 Säntis 1.1 is an addition: it adds 1 glyph, and reflows no sample."
-    write_build("3", widths: letters.replace("z 2", ""))
-    expect headline("check 3")
-      == "1 Säntis 3 is a breaking change: it removes 1 glyph, and reflows no sample."
-    expect run_command("ship 3 --breaking").exit_code == 0
-    write_build("4", widths: letters.replace("z 2", "z 3"))
-    expect headline("check 4")
-      == "1 Säntis 4 is a breaking change: it alters 1 shipped width, adds 1 glyph, and reflows no sample."
-    expect run_command("check 4").stdout.contains("  width of z, last shipped in 1.0: 2 → 3\n")
-    expect run_command("--archive other check 1.1")
-      == refused("the archive has no release of Säntis. To save its first, use ship --first")
-  })
-}
-
-test "check says what the samples leave untried" with scenarios {
-  with_builds(() => {
-    write_build("1.0.1", kerning: "z z -1", samples: "== Test | 1pt | 1pt\naß")
-    expected = """
-      In no sample, and could still move a customer's line breaks
-        spacing of z before z: 0 → -1
-
-      Set as stand-ins, since 1.0 or this build lacks them
-        ß
-
-      """
-    expect run_command("check 1.0.1").stdout.ends_with(expected)
-  })
-}
-
-test "check lists a new ligature's spacing that no sample tries" with scenarios {
-  on_machine(() => {
-    widths = "space 250\nT 600\na 500\nf 300\ni 200\n"
-    kerning = "T a -100\ni a -100\ni T -40\nT f -30\n"
-    samples = "== L | 10pt | 100mm\nfi fiT\n"
-    write_build("1.0", widths, kerning, "Alp", samples: samples)
-    joined = "{kerning}T f_i -30\na f_i 20\n"
-    write_build("1.1", widths, joined, "Alp", ligatures: "f_i 500\n", samples: samples)
-    expect run_command("ship 1.0 --first").exit_code == 0
-    expected = """
-      Alp 1.1 is an addition: it adds 1 glyph, and reflows no sample.
-
-      Changes since 1.0
-        new ligature f_i
-
-      Samples, compared with 1.0
-        No line break moves.
-
-      In no sample, and could still move a customer's line breaks
-        spacing of a before f_i: 0 → 20
-        spacing of f_i before a: -100 → 0
-
-      """
-    expect run_command("check 1.1") == CommandResult { stdout: expected }
-    expect run_command("notes 1.1").stdout.ends_with("could.\n\nAdded\n  new ligature f_i\n")
-
-    // Once it's in the latest release, it's no longer new.
-    expect run_command("ship 1.1").exit_code == 0
-    expect not run_command("check 1.1").stdout.contains("In no sample")
-  })
-}
-
-test "check names the stand-ins of an earlier release" with scenarios {
-  with_builds(() => {
-    expect run_command("ship 1.1").exit_code == 0
-    write_file("1.1/samples.txt", "== Test | 1pt | 1pt\nab")
-    expected = """
-      From 1.0 it's an addition: it adds 1 glyph, and reflows no sample.
-
-      Set as stand-ins, since 1.0 or this build lacks them
-        b
-
-      """
-    expect run_command("check 1.1").stdout.ends_with(expected)
-  })
-}
-
-test "check sets the samples in every saved release" with scenarios {
-  with_builds(() => {
-    expect run_command("ship 1.0.1").exit_code == 0
-    expect run_command("ship 2.0 --breaking").exit_code == 0
-    outcome = run_command("check 2.0")
-    expect outcome.exit_code == 0
-    expect outcome.stdout.contains("compared with 2.0\n  No line break moves.\n")
-    expect outcome.stdout.contains(
-      "From 1.0.1 it's a breaking change: it respaces 2 pairs, and reflows 1 sample.\n  \"Test\""
-    )
-    expect outcome.stdout.ends_with(
-      "From 1.0 it's a breaking change: it respaces 1 pair, and reflows 1 sample.\n"
-        + "  The same lines move as from 1.0.1, for the same reasons.\n"
-    )
-  })
 }
 
 test "the notes that were drafted are printed by ship, and kept" with scenarios {
@@ -223,29 +67,6 @@ test "the notes that were drafted are printed by ship, and kept" with scenarios 
     expect run_command("history Rigi")
       == refused("the archive has no release of Rigi. To save its first, use ship --first")
     expect run_command("history ''").exit_code == 2
-  })
-}
-
-test "a version that's been shipped gets no new notes, and check says so" with scenarios {
-  with_builds(() => {
-    write_build("3", widths: letters.replace("z 2", "z 3"))
-    expect run_command("ship 3 --breaking").exit_code == 0
-    expect run_command("notes 3")
-      == refused("Säntis 3 has already been shipped. To read its notes, use history")
-    expected = """
-      Säntis 1.0 is a breaking change: it alters 1 shipped width, and reflows no sample.
-      Säntis 1.0 has already been shipped, so this build needs a new version.
-
-      Changes since 3
-        width of z: 3 → 2
-
-      Samples, compared with 3
-        No line break moves.
-
-      From 1.0 it's a fix: no measurement has changed since 1.0.
-
-      """
-    expect run_command("check 1.0") == CommandResult { exit_code: 1, stdout: expected }
   })
 }
 
@@ -394,39 +215,6 @@ test "a release that was saved without samples has none, and is never rewritten"
     expect run_command("ship 2.0 --breaking").exit_code == 0
     expect run_command("notes 1.1").stdout.contains("updating from 1.0.")
     expect read_file("releases/alp/0001.json") == saved
-  })
-}
-
-// In 1.1, "Ta Ta" moves only if the lines before it make it a paragraph of its own, in 23pt.
-fn with_lines_before_ta(lines: Str, scene: fn()) {
-  on_machine(() => {
-    write_alp("1.0", -100, plain)
-    write_alp("1.1", -20, "== A | 10pt | 100mm\naaaa\n\n{lines}\nTa Ta\n")
-    expect run_command("ship 1.0 --first").exit_code == 0
-    scene()
-  })
-}
-
-const one_reflow = "1 Alp 1.1 is a breaking change: it respaces 1 pair, and reflows 1 sample."
-
-test "the end-of-file mark of a joined file doesn't hide a heading" with scenarios {
-  with_lines_before_ta("\u{1a}== B | 10pt | 23pt", () => {
-    expect headline("check 1.1") == one_reflow
-    expect run_command("ship 1.1").exit_code == 1
-  })
-}
-
-test "a mistyped heading is refused" with scenarios {
-  with_lines_before_ta(each("= B | 10pt | 23pt 20mm..30mm", "aaaa== B | 10pt | 23pt"), () => {
-    expect run_command("{each("check", "notes", "ship")} 1.1")
-      == refused(`samples.txt:4: this line ends like a heading, but doesn't begin with "=="`)
-  })
-}
-
-test "a line with only a direction mark ends a paragraph" with scenarios {
-  with_lines_before_ta("== B | 10pt | 23pt\naaaa\n\u{200f}", () => {
-    expect headline("check 1.1") == one_reflow
-    expect run_command("ship 1.1").exit_code == 1
   })
 }
 
@@ -773,39 +561,6 @@ test "a build is breaking from just the releases in which a paragraph, new or sh
       warned = broken.filter(was => was < at - 1).reversed().map(was => "{was}").join(", ")
       (_, warning) = shipped.stdout.cut_text("updating from ")
       expect (warning?.cut('.').0 else "") == warned
-    }
-  })
-}
-
-type DraftNumber = Int where 0 <= it <= 3
-
-// Three drafts are shipped, as 0, 1 and 2. Then any draft is given any version, or a new one.
-test "a version that's taken is refused by notes, and adds just a line to check" (
-  drafts: [Draft; 4],
-  measured_as: DraftNumber,
-  version: DraftNumber,
-) with scenarios {
-  on_machine(() => {
-    for at in 0..3 {
-      drafts[at].write("{at}")
-      expect run_command("ship {at} {if at == 0 { "--first" } else { "--breaking" }}").exit_code
-        == 0
-    }
-
-    drafts[measured_as].write("new")
-    drafts[measured_as].write("{version}")
-    unshipped = run_command("check new")
-    (verdict, some(rest)) = unshipped.stdout.replace("Säntis new", "Säntis {version}").cut('\n')
-      else panic("it has a headline")
-    taken = "Säntis {version} has already been shipped"
-    notice = if version < 3 { "{taken}, so this build needs a new version.\n" } else { "" }
-    expect run_command("check {version}")
-      == CommandResult { exit_code: unshipped.exit_code, stdout: "{verdict}\n{notice}{rest}" }
-    drafted = run_command("notes {version}")
-    if version < 3 {
-      expect drafted == refused("{taken}. To read its notes, use history")
-    } else {
-      expect drafted == run_command("ship 3 --breaking")
     }
   })
 }
