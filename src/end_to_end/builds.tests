@@ -1,5 +1,6 @@
-// The builds that the tests of the commands write: Säntis, in tiny units, and Alp, in usual ones.
-import server/scenarios { run_command, write_file }
+// The builds that the tests of the commands write. Säntis has tiny units, and the others usual
+// ones.
+import server/scenarios { CommandResult, run_command, write_file }
 import ../main { on_machine }
 
 pub const letters = "space 1\na 2\nf 2\ni 2\nz 2\n"
@@ -57,4 +58,30 @@ pub fn alp_saved_earlier(samples_json: Str?) -> Text {
     + `"by_group":{}}},"group_rules":{}}}`
     + samples_field
     + `}}`
+}
+
+pub const eiger_widths = "space 250\nT 600\na 500\no 500\nf 300\ni 200\n"
+
+// The defaults are those of Eiger 1.0.
+pub fn write_eiger(
+  version: Str,
+  widths: Str = eiger_widths,
+  kerning: Str = "right @round = a o\nT @round -100\ni f -30\n",
+  ligatures: Str = "",
+  units_per_em: Int = 1000,
+  samples: Str = "== Tight | 10pt | 23pt\nTa Ta\n",
+) {
+  write_build(version, widths, kerning, "Eiger", ligatures, units_per_em, samples)
+}
+
+// Runs a scene on a machine where Eiger 1.0 has been shipped.
+pub fn with_eiger(scene: fn()) {
+  on_machine(() => {
+    write_eiger("1.0")
+    expect run_command("ship 1.0 --first") == CommandResult {
+      stdout: "Eiger 1.0: the first release\n\nIt has 6 characters and 0 ligatures.\n",
+    }
+
+    scene()
+  })
 }

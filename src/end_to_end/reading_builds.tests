@@ -1,7 +1,9 @@
 // Builds that are refused, and samples whose headings or blank lines are hard to see.
 import server/scenarios { remove_file, run_command, write_file }
 import ../main { headline, on_machine, refused }
-import ./builds { plain, with_builds, write_alp, write_build }
+import ./builds {
+  eiger_widths, plain, with_builds, with_eiger, write_alp, write_build, write_eiger,
+}
 
 test "a build with a mistake or a missing table is refused" with scenarios {
   with_builds(() => {
@@ -12,6 +14,15 @@ test "a build with a mistake or a missing table is refused" with scenarios {
     write_build("3")
     remove_file("3/kerning.txt")
     expect run_command("ship 3") == refused(`"3/kerning.txt": no such file or folder`)
+  })
+}
+
+test "a width with a fraction is refused, even with --breaking" with scenarios {
+  with_eiger(() => {
+    write_eiger("2.1", eiger_widths.replace("a 500", "a 500.5"))
+    expect run_command("ship 2.1 --breaking")
+      == refused(`widths.txt:3: "500.5" isn't a whole number from 0 to 65535`)
+    expect run_command("list").stdout == "Eiger: 1.0 (addition)\n"
   })
 }
 
