@@ -1,16 +1,8 @@
-import ./sketches { font_of }
+import ./sketches { font_of, releases_of }
 
-// The releases' versions count from 1.
 fn gathered(shipped: [Text], own: Str) -> List<Text> {
-  var releases = List<Release>()
-  for at, text in shipped {
-    releases.push(Release {
-      version: "{at + 1}",
-      font: font_of("a 1"),
-      samples: samples.read(text),
-    })
-  }
-
+  fonts = List.filled(shipped.size, font_of("a 1"))
+  releases = releases_of(fonts, shipped.map(text => samples.read(text)))
   gather(releases, samples.read(own)).flat_map(
     sample => sample.paragraphs.map(
       paragraph => "{sample.label()}, {paragraph.number}: {paragraph.words.join(" ")}"

@@ -1,6 +1,5 @@
 import ./reading { changes_in, lists_exactly, section_of }
-import ./sketches { Column, Edit, Mark, SampleWord, Sketch, font_of, sample_of }
-import ./verdicts { Release }
+import ./sketches { Column, Edit, Mark, SampleWord, Sketch, font_of, releases_of, sample_of }
 
 const letters = "space 1; a 2; f 2; i 2"
 
@@ -8,9 +7,7 @@ const letters = "space 1; a 2; f 2; i 2"
 type SmallTolerance = Int where 0 <= it <= 12
 
 fn notes_for(shipped: [Font], font: Font, tolerance: Tolerance = 0) -> List<Text> {
-  var releases = List<Release>()
-  for at, each in shipped { releases.push(Release { version: "1.{at}", font: each }) }
-  draft("Rigi 2", verdicts.review(releases, font, [sample_of("a fi", 7)]), tolerance)
+  draft("Rigi 9", verdicts.review(releases_of(shipped), font, [sample_of("a fi", 7)]), tolerance)
 }
 
 test "a first release is counted" {
@@ -21,10 +18,10 @@ test "a first release is counted" {
 test "every change is listed under its heading" {
   was = font_of(letters, "f_i 3")
   expect notes_for([was, was], font_of("space 1; a 3; f 2; i 2; ö 2", kerning: "f a -1")) == [
-    "Rigi 2: a breaking change",
+    "Rigi 9: a breaking change",
     "",
-    "Documents set in 1.1 may reflow. Check their line breaks after you update.",
-    "Documents may also reflow if you're updating from 1.0.",
+    "Documents set in 2 may reflow. Check their line breaks after you update.",
+    "Documents may also reflow if you're updating from 1.",
     "",
     "Breaking",
     "  width of a: 2 → 3",
@@ -41,18 +38,18 @@ test "every change is listed under its heading" {
 test "line breaks are only promised where no existing text can move" {
   was = font_of(letters)
   expect notes_for([was], was)[2]
-    == "No measurement has changed, so documents set in 1.0 keep their line breaks."
+    == "No measurement has changed, so documents set in 1 keep their line breaks."
   expect notes_for([was], font_of("{letters}; ö 2", kerning: "f ö -1"))[2]
-    == "Documents set in 1.0 keep their line breaks if they use only its characters."
+    == "Documents set in 1 keep their line breaks if they use only its characters."
   expect notes_for([was], each(font_of(letters, "f_i 3"), font_of(letters, kerning: "f f 1")))[2]
-    == "No width has changed since 1.0 and no sample reflows, but a tight line elsewhere could."
+    == "No width has changed since 1 and no sample reflows, but a tight line elsewhere could."
 }
 
-// "aa" is wider in 1.1 than in 1.0, though no sample moved.
+// "aa" is wider in release 2 than in 1, though no sample moved.
 test "the promise about old characters isn't made to those who skipped a respacing" {
   shipped = [font_of(letters), font_of(letters, kerning: "a a 1")]
   expect notes_for(shipped, font_of("{letters}; ö 2", kerning: "a a 1"))[2]
-    == "Documents set in 1.1 keep their line breaks if they use only its characters."
+    == "Documents set in 2 keep their line breaks if they use only its characters."
 }
 
 // The sample is one word, which can't move, so it vouches for nothing. A reader takes a promise to
@@ -70,11 +67,8 @@ test "a plain typesetter keeps the line breaks that the notes promise" (
   undone: List<Edit> = each([], [:remove(new_mark)], [step], [:remove(new_mark), step])
   was = now.edited(undone)
   older = was.edited([skipped_step])
-  releases = [
-    Release { version: "0", font: older.font() },
-    Release { version: "1", font: was.ungrouped().font() },
-  ]
-  notes = draft("Rigi 2", verdicts.review(releases, now.font(), [sample_of("x", 1)]), tolerance)
+  releases = releases_of([older.font(), was.ungrouped().font()])
+  notes = draft("Rigi 9", verdicts.review(releases, now.font(), [sample_of("x", 1)]), tolerance)
   promise = notes[2]
   if not promise.contains("keep") { return }
 
@@ -85,45 +79,45 @@ test "a plain typesetter keeps the line breaks that the notes promise" (
   }
 
   expect now.set(words, column, now) == was.set(words, column, was)
-  expect promise.contains("set in 1 ")
-    or notes.any(line => line.ends_with("updating from 0."))
+  expect promise.contains("set in 2 ")
+    or notes.any(line => line.ends_with("updating from 1."))
     or now.set(words, column, now) == older.set(words, column, older)
 }
 
 test "a fix still warns those who skipped a breaking release" {
   now = font_of("a 2")
   expect notes_for([font_of("a 1"), now, now], now)[3]
-    == "Documents may reflow if you're updating from 1.0."
+    == "Documents may reflow if you're updating from 1."
 }
 
 test "each earlier release is judged for itself, and the newest is named first" {
   now = font_of(letters)
   reflows = font_of(letters, kerning: "f i 1")
   shipped = [reflows, font_of("space 1; a 2"), font_of("{letters}; z 2"), now, now]
-  expect notes_for(shipped, now)[3..] == ["Documents may reflow if you're updating from 1.2, 1.0."]
+  expect notes_for(shipped, now)[3..] == ["Documents may reflow if you're updating from 3, 1."]
   expect notes_for([shipped[1], now, now], now).size == 3
 }
 
 test "nothing is promised because a respacing was left out" {
   now = font_of(each(letters, "{letters}; ö 2"), kerning: "f f 1")
   expect notes_for([font_of(letters)], now, 1)[2]
-    == "No width has changed since 1.0 and no sample reflows, but a tight line elsewhere could."
+    == "No width has changed since 1 and no sample reflows, but a tight line elsewhere could."
 }
 
-// The sample's line has one unit to spare in 1.0, and none in 1.1.
+// The sample's line has one unit to spare in release 1, and none in 2.
 test "slight respacing that moves a sample is breaking, and is warned of" {
   shipped = [font_of(letters, kerning: "f i -1"), font_of(letters)]
   expect notes_for(shipped, font_of(letters, kerning: "f i 1"), 1) == [
-    "Rigi 2: a breaking change",
+    "Rigi 9: a breaking change",
     "",
-    "Documents set in 1.1 may reflow. Check their line breaks after you update.",
-    "Documents may also reflow if you're updating from 1.0.",
+    "Documents set in 2 may reflow. Check their line breaks after you update.",
+    "Documents may also reflow if you're updating from 1.",
   ]
 }
 
 test "slight respacing that keeps a sample from moving leaves the build a fix" {
   now = font_of(letters, kerning: "f i 2; a space -1; space f -1")
-  expect notes_for([font_of(letters)], now, 1)[0] == "Rigi 2: a fix"
+  expect notes_for([font_of(letters)], now, 1)[0] == "Rigi 9: a fix"
 }
 
 test "what's slight is counted in font units, whatever the em" {

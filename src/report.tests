@@ -1,15 +1,12 @@
 import ./reading { changes_in, lists_exactly, number_in, section_of }
-import ./sketches { Column, Edit, SampleWord, Sketch, font_of, sample_of }
-import ./verdicts { Release }
+import ./sketches { Column, Edit, SampleWord, Sketch, font_of, releases_of, sample_of }
 import ./release_notes
 import ./samples
 
 test "each paragraph is shown with its own causes" {
   was = font_of("space 1; a 2; f 2; i 2", "f_f 3")
   now = font_of("space 1; a 1; f 2; i 2", "f_i 1")
-  review = verdicts.review([Release { version: "1", font: was }], now, [
-    sample_of("aa aa\n\na\n\nfffi a", 8),
-  ])
+  review = verdicts.review(releases_of([was]), now, [sample_of("aa aa\n\na\n\nfffi a", 8)])
   expected = """
     Rigi 2 is a breaking change: it removes 1 glyph, alters 1 shipped width, adds 1 glyph, and reflows 1 sample.
 
@@ -40,7 +37,7 @@ test "each paragraph is shown with its own causes" {
 // "zz" was on line 3, and still is.
 test "a line that starts at a new word is traced to the line above too" {
   letters = "space 1; a 2; f 2; i 2; z 2"
-  releases = [Release { version: "1", font: font_of(letters) }]
+  releases = releases_of([font_of(letters)])
   now = font_of(letters, kerning: "a a -2; z z 1")
   review = verdicts.review(releases, now, [sample_of("aa ff i zz", 7)])
   expected = """
@@ -64,7 +61,7 @@ test "the report and the notes, read back, have each change once and no other" (
 ) {
   was = Sketch {}.edited(history)
   now = was.edited(edits).font()
-  review = verdicts.review([Release { version: "1", font: was.font() }], now, [sample_of("a", 9)])
+  review = verdicts.review(releases_of([was.font()]), now, [sample_of("a", 9)])
   real = changes.between(was.font(), now)
   expect lists_exactly(changes_in(section_of(write("2", review), "Changes since 1")), real)
 
@@ -78,7 +75,7 @@ test "the report and the notes, read back, have each change once and no other" (
 }
 
 test "the printed causes of a line add up to its printed move" (edits: List<Edit>, column: Column) {
-  releases = [Release { version: "1", font: Sketch {}.font() }]
+  releases = releases_of([Sketch {}.font()])
   sample = sample_of("a fi affia i ffi fia fa f", column, 16)
   review = verdicts.review(releases, Sketch {}.edited(edits).font(), [sample])
   var owed = 0
@@ -147,7 +144,7 @@ test "a line is told in the past tense only if the old font really started it th
   now = was.edited(edits)
   text = "a fi affia i ffi fia fa f"
   words = text.words().map(word => "{word}")
-  releases = [Release { version: "1", font: was.font() }]
+  releases = releases_of([was.font()])
   review = verdicts.review(releases, now.font(), [sample_of(text, column, 16)])
   printed = section_of(write("2", review), "Samples, compared with 1").map(line => line.trim())
   old_starts = was.set(words, column, now).map(line => line.0)
@@ -169,14 +166,13 @@ test "each release's stand-ins are the sample's characters that it or the build 
 ) {
   now = Sketch {}.edited(edits)
   shipped = histories.map(history => Sketch {}.edited(history))
-  var releases = List<Release>()
-  for at, was in shipped { releases.push(Release { version: "{at}", font: was.font() }) }
+  releases = releases_of(shipped.map(was => was.font()))
   text = (words + [SampleWord.fi]).map(word => word.name).join(" ")
-  lines = write("3", verdicts.review(releases, now.font(), [sample_of(text, 20, 16)]))
+  lines = write("4", verdicts.review(releases, now.font(), [sample_of(text, 20, 16)]))
   for at, was in shipped {
     lacking =
       glyphs.characters(text).filter(each => not (was.can_write(each) and now.can_write(each)))
-    named = section_of(lines, "Set as stand-ins, since {at} or this build lacks them")
+    named = section_of(lines, "Set as stand-ins, since {at + 1} or this build lacks them")
     expect named.join("") == glyphs.spell_all(Set.of(lacking).keys().sorted())
   }
 }
@@ -184,11 +180,7 @@ test "each release's stand-ins are the sample's characters that it or the build 
 // The build has no spacing. Each release's is given, oldest first.
 fn report_on_range(kernings: [Str], samples_text: Str) -> List<Text> {
   letters = "space 250; a 500; b 500; c 500"
-  var releases = List<Release>()
-  for at, kerning in kernings {
-    releases.push(Release { version: "{at + 1}", font: font_of(letters, kerning: kerning) })
-  }
-
+  releases = releases_of(kernings.map(kerning => font_of(letters, kerning: kerning)))
   write("3", verdicts.review(releases, font_of(letters), samples.read(samples_text)))
 }
 
@@ -222,7 +214,7 @@ test "changes that are blamed together get a line each, and ties go by code poin
   was = font_of("space 1; B 2; a 2; ä 2; f 2; i 2", "f_f 3")
   now = font_of("space 1; B 1; a 1; ä 1; f 2; i 2", "f_i 1")
   sample = samples.read("== A | 1000pt | 1pt..20pt\nfffi äaB")
-  lines = write("2", verdicts.review([Release { version: "1", font: was }], now, sample))
+  lines = write("2", verdicts.review(releases_of([was]), now, sample))
   expect section_of(lines, "Samples, compared with 1")[..7] == [
     `"A", 1000pt in 1pt..20pt, moves in 500 of 1,901 columns`,
     "  at 9pt..13.99pt",

@@ -2,6 +2,7 @@
 import ./font { Font }
 import ./samples { Sample }
 import ./tables
+import ./verdicts { Release }
 
 // Builds a font from tables whose rows are separated by semicolons.
 pub fn font_of(
@@ -16,6 +17,16 @@ pub fn font_of(
     widths: all_widths,
     kerning: tables.read_kerning(kerning.replace(";", "\n"), all_widths),
   }
+}
+
+// The versions count from 1. If no samples are given, the releases were saved without any.
+pub fn releases_of(fonts: [Font], saved: [List<Sample>] = []) -> List<Release> {
+  var releases = List<Release>()
+  for at, font in fonts {
+    releases.push(Release { version: "{at + 1}", font, samples: saved.get(at) })
+  }
+
+  releases
 }
 
 // There are few glyphs, so that generated rules often overlap. They're in the order of their text.

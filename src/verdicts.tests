@@ -1,12 +1,10 @@
-import ./sketches { Column, Edit, Sketch, font_of, sample_of }
+import ./sketches { Column, Edit, Sketch, font_of, releases_of, sample_of }
 
 const letters = "space 1; a 2; f 2; i 2; z 2"
 
 // The sample's first line is exactly full.
 fn review_of(shipped: [Font], font: Font) -> Review {
-  var releases = List<Release>()
-  for at, each in shipped { releases.push(Release { version: "{at + 1}", font: each }) }
-  review(releases, font, [sample_of("a fi aa", 7)])
+  review(releases_of(shipped), font, [sample_of("a fi aa", 7)])
 }
 
 fn verdict_of(was: Font, now: Font) -> Verdict { review_of([was], now).verdict }
@@ -77,7 +75,7 @@ test "the verdict matches the spec's words" (history: List<Edit>, step: Edit, co
     :fix
   }
 
-  releases = [Release { version: "1", font: was.font() }]
+  releases = releases_of([was.font()])
   samples = [sample_of(text, column, 16)]
   expect review(releases, now.font(), samples).verdict == expected
   expect review(releases, now.ungrouped().font(), samples) == review(releases, now.font(), samples)
