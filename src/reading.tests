@@ -59,6 +59,18 @@ fn glyph_in(spelling: Str) -> Glyph {
   glyphs.parse(spelling) else panic("{spelling} isn't a glyph")
 }
 
+// The line's words in the form's blanks, which are written _. It's none if any other word differs.
+pub fn blanks_in(line: Str, form: Str) -> List<Text>? {
+  (words, wanted) = (line.words().list(), form.words().list())
+  if words.size != wanted.size { return none }
+  var blanks = List<Text>()
+  for at, word in words {
+    if wanted[at] == "_" { blanks.push(word) } else if wanted[at] != word { return none }
+  }
+
+  blanks
+}
+
 pub fn number_in(word: Str) -> Int { word.to_int() else panic("{word} isn't a number") }
 
 // `wanted` has no repeats, so this also says that nothing is listed twice.

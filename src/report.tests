@@ -1,4 +1,4 @@
-import ./reading { changes_in, lists_exactly, number_in, section_of }
+import ./reading { blanks_in, changes_in, lists_exactly, number_in, section_of }
 import ./sketches { Column, Edit, SampleWord, Sketch, font_of, releases_of, sample_of }
 import ./release_notes
 import ./samples
@@ -74,62 +74,31 @@ test "the report and the notes, read back, have each change once and no other" (
   expect lists_exactly(changes_in(section_of(notes, "Breaking")), others)
 }
 
+const pushed_down = "Line _ has no room for _ which fitted with _ _ to spare and is now _ over:"
+const pulled_up = "Line _ has room for _ which was _ _ over and now fits with _ to spare:"
+
+// How far a line says that a word's end has moved, whichever tense it's told in.
+fn move_in(line: Str) -> Int? {
+  told = line.replace("would have been", "was").replace("would have ", "")
+  if blanks_in(told, pushed_down) is some([_, _, spare, _, over]) {
+    return number_in(spare) + number_in(over)
+  }
+
+  some([_, _, over, _, spare]) = blanks_in(told, pulled_up) else return none
+  -number_in(over) - number_in(spare)
+}
+
 test "the printed causes of a line add up to its printed move" (edits: List<Edit>, column: Column) {
   releases = releases_of([Sketch {}.font()])
   sample = sample_of("a fi affia i ffi fia fa f", column, 16)
   review = verdicts.review(releases, Sketch {}.edited(edits).font(), [sample])
   var owed = 0
   for line in section_of(write("2", review), "Samples, compared with 1") {
-    match line.replace("would have been", "was").replace("would have ", "").words().list() {
-      [
-        "Line",
-        _,
-        "has",
-        "no",
-        "room",
-        "for",
-        _,
-        "which",
-        "fitted",
-        "with",
-        spare,
-        _,
-        "to",
-        "spare",
-        "and",
-        "is",
-        "now",
-        over,
-        "over:",
-      ] => {
-        expect owed == 0
-        owed = number_in(spare) + number_in(over)
-      }
-      [
-        "Line",
-        _,
-        "has",
-        "room",
-        "for",
-        _,
-        "which",
-        "was",
-        over,
-        _,
-        "over",
-        "and",
-        "now",
-        "fits",
-        "with",
-        spare,
-        "to",
-        "spare:",
-      ] => {
-        expect owed == 0
-        owed = -number_in(over) - number_in(spare)
-      }
-      [first, ..] if first.to_int() is some(units) => owed -= units
-      else => {}
+    if move_in(line) is some(units) {
+      expect owed == 0
+      owed = units
+    } else if line.words().first()?.to_int() is some(units) {
+      owed -= units
     }
   }
 
