@@ -1,5 +1,4 @@
-// The builds that the tests of the commands write. Säntis has tiny units, and the others usual
-// ones.
+// The builds that the tests of the commands write.
 import server/scenarios { CommandResult, run_command, write_file }
 import ../main { on_machine }
 
