@@ -6,9 +6,10 @@ part proofs/ranges
 import ./blame { Blame, Slip }
 import ./changes { Change }
 import ./font { Font }
+import ./lengths { Column, Unit }
 import ./lines { Line, Word }
 import ./moves
-import ./samples { Column, Paragraph, Sample, Unit }
+import ./samples { Paragraph, Sample }
 import ./setter { Setter }
 import ./stretches { Columns, Stretch }
 import ./typesetting { Page }

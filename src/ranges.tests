@@ -1,7 +1,6 @@
 import ./font { Font }
 import ./sketches { Edit, Mark, SampleWord, Sketch, SmallSpacing, SmallWidth, font_of }
 import ./moves
-import ./samples { Unit }
 
 fn range_of(size: Str, unit: Unit, columns: Stretch, text: Str) -> Sample {
   samples.read("== Test | {size} | {unit.spell(columns)}\n{text}")[0]

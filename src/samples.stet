@@ -2,38 +2,9 @@
 import json { Json }
 import unicode
 import ./font { UnitsPerEm }
+import ./lengths { Amount, Column, Length, Unit }
 import ./rows { Mistake }
 import ./stretches { Stretch }
-
-// A step is the largest length that divides both a hundredth of a point and one of a millimetre.
-pub table Unit | steps_per_hundredth: Int {
-  pt           | 127
-  mm           | 360
-}
-
-type Hundredths = Decimal(2)
-pub type Amount = Hundredths where 0.01 <= it <= 1_000_000
-
-// One of a sample's columns, in hundredths of its unit.
-pub type Column = Int where 1 <= it <= 100_000_000
-
-pub data Length { amount: Amount, unit: Unit }
-pub Length is Json
-
-pub Length is Shown {
-  fn text(self) -> Text { "{@amount.text().without_trailing_zeros()}{@unit.name}" }
-}
-
-pub fn Unit.length(self, hundredths: Column) -> Length {
-  Length { amount: Hundredths.units(hundredths), unit: self }
-}
-
-pub fn Unit.spell(self, columns: Stretch) -> Text {
-  if columns.first == columns.last { return "{@length(columns.first)}" }
-  "{@length(columns.first)}..{@length(columns.last)}"
-}
-
-fn Length.steps(self) -> Int { @amount.units * @unit.steps_per_hundredth }
 
 // Paragraphs count from 1 below each heading, and keep their numbers if others are left out.
 pub data Paragraph { number: Int, words: List<Text> }
@@ -248,9 +219,9 @@ fn visible_words(text: Str) -> List<Text> {
 fn ends_like_heading(line: Str) -> Bool {
   [_, .., size, last] = line.split('|').list() else return false
   columns = visible_words(last)
-  parse_length(visible_words(size).join(" ")) is not none
+  lengths.parse(visible_words(size).join(" ")) is not none
     and not columns.is_empty()
-    and columns.all(word => parse_length(word) is not none or parse_range(word) is not none)
+    and columns.all(word => lengths.parse(word) is not none or parse_range(word) is not none)
 }
 
 fn read_heading(line: Int, heading: Str) -> Section {
@@ -277,23 +248,12 @@ fn read_columns(line: Int, word: Str) -> (Length, Amount??) {
 
 fn parse_range(word: Str) -> (Length, Amount)? {
   (from, some(to)) = word.cut_text("..") else return none
-  (first, last) = (try parse_length(from), try parse_length(to))
+  (first, last) = (try lengths.parse(from), try lengths.parse(to))
   if first.unit == last.unit and first.amount < last.amount { (first, last.amount) } else { none }
 }
 
 fn read_length(line: Int, word: Str) -> Length {
-  parse_length(word) else fail mistake(line, "\"{word}\" isn't {length_form}")
-}
-
-fn parse_length(word: Str) -> Length? {
-  for unit in Unit.all {
-    number = word.strip_suffix(unit.name) else continue
-    if Hundredths.read(number) is some(exact) and Amount.of(exact) is some(amount) {
-      return Length { amount, unit }
-    }
-  }
-
-  none
+  lengths.parse(word) else fail mistake(line, "\"{word}\" isn't {length_form}")
 }
 
 fn mistake(line: Int?, message: Str) -> Mistake { Mistake { file: :samples, line, message } }
