@@ -3,7 +3,7 @@
 import io
 import json { Json }
 import unicode
-import ./samples
+import ./saved_samples
 import ./typesetting
 import ./verdicts { Release, Verdict }
 
@@ -30,7 +30,7 @@ spec fn is_history_of(font_name: Str, entries: [Entry]) -> Bool {
   every at, entry in entries {
     unicode.name_key(entry.name) == unicode.name_key(font_name)
       and (every earlier in entries[..at] { earlier.release.version != entry.release.version })
-      and (if entry.release.samples is some(saved) { samples.could_be_supplied(saved) })
+      and (if entry.release.samples is some(saved) { saved_samples.could_be_supplied(saved) })
       and every glyph, _ in entry.release.font.widths {
         typesetting.can_write(entry.release.font, glyph)
       }
@@ -117,7 +117,7 @@ fn check_history(folder: Str, font_name: Str, entries: [Entry]) {
       fail Damage { message: "{file}: a ligature joins a character that has no width" }
     }
 
-    if saved is some(supplied) and not samples.could_be_supplied(supplied) {
+    if saved is some(supplied) and not saved_samples.could_be_supplied(supplied) {
       fail Damage { message: "{file}: no build could have had its samples" }
     }
   }

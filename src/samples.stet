@@ -161,35 +161,6 @@ pub fn read(text: Str) -> List<Sample> {
   samples
 }
 
-// Whether this version of the program, or any earlier one, could have read these from a file. A
-// shipped release has to open for good, so this must not get stricter when `read` does.
-pub fn could_be_supplied(samples: [Sample]) -> Bool {
-  not samples.is_empty() and samples.all(sample => sample.could_be_supplied())
-}
-
-fn Sample.could_be_supplied(self) -> Bool {
-  could_be_title(@title)
-    and (not @is_range() or @columns().size() > 1)
-    and @from_version is none
-    and not @paragraphs.is_empty()
-    and every at, paragraph in @paragraphs {
-      paragraph.number == at + 1 and could_be_paragraph(paragraph.words)
-    }
-}
-
-fn could_be_title(title: Str) -> Bool {
-  not title.is_blank() and not title.has('|') and title.words().list().join(" ") == title
-}
-
-// Only what every version has taken for a blank line or a heading is ruled out.
-fn could_be_paragraph(words: [Text]) -> Bool {
-  text = words.join(" ")
-  trimmed = unicode.trim_where(text, each => each.is_space() or unicode.is_default_ignorable(each))
-  not text.is_blank()
-    and not trimmed.starts_with("==")
-    and words.all(word => word.words().first() == word)
-}
-
 const braille_blank = '\u{2800}'
 
 // Joining files or pasting text can leave these anywhere.
