@@ -2,6 +2,7 @@
 import io
 import ./font { Font }
 import ./rows { File, Mistake }
+import ./sample_file
 import ./samples { Sample }
 import ./tables
 
@@ -24,7 +25,7 @@ pub fn read(folder: Path) -> Build {
     name: header.name,
     version: header.version,
     font: Font { units_per_em: header.units_per_em, widths, kerning },
-    samples: samples.read(read_file(folder, :samples)),
+    samples: sample_file.read(read_file(folder, :samples)),
   }
 }
 

@@ -10,7 +10,7 @@ const valid: List<Text> = [
 fn build_of(texts: [Text]) -> Build {
   widths = tables.read_widths(texts[0], texts[1])
   font = Font { units_per_em: 16, widths, kerning: tables.read_kerning(texts[2], widths) }
-  Build { name: "Test", version: "1", font, samples: samples.read(texts[3]) }
+  Build { name: "Test", version: "1", font, samples: sample_file.read(texts[3]) }
 }
 
 // Changes one character of a valid build, or cuts a file off there.

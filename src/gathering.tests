@@ -1,9 +1,10 @@
+import ./sample_file
 import ./sketches { font_of, releases_of }
 
 fn gathered(shipped: [Text], own: Str) -> List<Text> {
   fonts = List.filled(shipped.size, font_of("a 1"))
-  releases = releases_of(fonts, shipped.map(text => samples.read(text)))
-  gather(releases, samples.read(own)).flat_map(
+  releases = releases_of(fonts, shipped.map(text => sample_file.read(text)))
+  gather(releases, sample_file.read(own)).flat_map(
     sample => sample.paragraphs.map(
       paragraph => "{sample.label()}, {paragraph.number}: {paragraph.words.join(" ")}"
     )

@@ -1,9 +1,10 @@
 import ./font { Font }
+import ./sample_file
 import ./sketches { Edit, Mark, SampleWord, Sketch, SmallSpacing, SmallWidth, font_of }
 import ./moves
 
 fn range_of(size: Str, unit: Unit, columns: Stretch, text: Str) -> Sample {
-  samples.read("== Test | {size} | {unit.spell(columns)}\n{text}")[0]
+  sample_file.read("== Test | {size} | {unit.spell(columns)}\n{text}")[0]
 }
 
 fn moving_in(was: Font, now: Font, sample: Sample) -> Columns {
@@ -60,7 +61,7 @@ fn Trial.sample(self) -> Sample {
 fn Trial.written_out(self) -> List<Sample> {
   text = @sample().paragraphs.map(paragraph => paragraph.words.join(" ")).join("\n\n")
   columns = List.filled_by(@spread + 1, at => "{@unit.length(@first + at)}").join(" ")
-  samples.read("== Test | {@size.text} | {columns}\n{text}")
+  sample_file.read("== Test | {@size.text} | {columns}\n{text}")
 }
 
 test "a range moves in just the columns that would if they were written out" (trial: Trial) {

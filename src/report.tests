@@ -1,7 +1,7 @@
 import ./reading { blanks_in, changes_in, lists_exactly, number_in, section_of }
 import ./sketches { Column, Edit, SampleWord, Sketch, font_of, releases_of, sample_of }
 import ./release_notes
-import ./samples
+import ./sample_file
 
 test "each paragraph is shown with its own causes" {
   was = font_of("space 1; a 2; f 2; i 2", "f_f 3")
@@ -150,7 +150,7 @@ test "each release's stand-ins are the sample's characters that it or the build 
 fn report_on_range(kernings: [Str], samples_text: Str) -> List<Text> {
   letters = "space 250; a 500; b 500; c 500"
   releases = releases_of(kernings.map(kerning => font_of(letters, kerning: kerning)))
-  write("3", verdicts.review(releases, font_of(letters), samples.read(samples_text)))
+  write("3", verdicts.review(releases, font_of(letters), sample_file.read(samples_text)))
 }
 
 // The first paragraph gives the trace, and the five stretches that are printed.
@@ -182,7 +182,7 @@ test "a range is summed up again if other columns move, though they aren't print
 test "changes that are blamed together get a line each, and ties go by code point" {
   was = font_of("space 1; B 2; a 2; ä 2; f 2; i 2", "f_f 3")
   now = font_of("space 1; B 1; a 1; ä 1; f 2; i 2", "f_i 1")
-  sample = samples.read("== A | 1000pt | 1pt..20pt\nfffi äaB")
+  sample = sample_file.read("== A | 1000pt | 1pt..20pt\nfffi äaB")
   lines = write("2", verdicts.review(releases_of([was]), now, sample))
   expect section_of(lines, "Samples, compared with 1")[..7] == [
     `"A", 1000pt in 1pt..20pt, moves in 500 of 1,901 columns`,

@@ -1,5 +1,6 @@
 import ./rows { Mistake }
-import ./samples { Paragraph, read }
+import ./sample_file { read }
+import ./samples { Paragraph }
 
 // Joined in any order, these make odd titles, lines that nearly look blank and near-headings.
 table Piece | text: Str {

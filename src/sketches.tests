@@ -1,5 +1,6 @@
 // Small fonts for tests. A Sketch is a plain model of a font, and shares no logic with the program.
 import ./font { Font }
+import ./sample_file
 import ./samples { Sample }
 import ./tables
 import ./verdicts { Release }
@@ -158,7 +159,7 @@ fn Sketch.spell(self, side: Side) -> Text? {
 }
 
 pub fn sample_of(words: Str, room: Int, units_per_em: Int = 1000) -> Sample {
-  samples.read("== Test | {units_per_em}pt | {room}pt\n{words}")[0]
+  sample_file.read("== Test | {units_per_em}pt | {room}pt\n{words}")[0]
 }
 
 // No sketch has an x.
