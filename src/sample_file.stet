@@ -10,7 +10,7 @@ type Section {
   line: Int,
   title: Text,
   size: Length,
-  columns: List<(Length, Amount??)>,
+  columns: List<(Length, Amount?)>,  // A range has its end too.
   paragraphs: List<Paragraph> = [],
 }
 
@@ -54,8 +54,8 @@ pub fn read(text: Str) -> List<Sample> {
   for section in sections {
     Section { line, title, size, columns, paragraphs } = section
     if paragraphs.is_empty() { fail mistake(line, "this sample has no text") }
-    for (column, up_to) in columns {
-      samples.push(Sample { title, size, column, up_to, paragraphs })
+    for (column, range_end) in columns {
+      samples.push(Sample(title, size, column, range_end, paragraphs))
     }
   }
 
@@ -111,11 +111,11 @@ fn read_heading(line: Int, heading: Str) -> Section {
 const length_form = "a length from 0.01 to 1000000, such as 9.5pt or 60mm"
 const range_form = "a range of them in one unit, narrowest first, such as 60mm..120mm"
 
-fn read_columns(line: Int, word: Str) -> (Length, Amount??) {
+fn read_columns(line: Int, word: Str) -> (Length, Amount?) {
   if not word.contains("..") { return (read_length(line, word), none) }
   (first, last) =
     parse_range(word) else fail mistake(line, "\"{word}\" isn't {length_form}, or {range_form}")
-  (first, some(some(last)))
+  (first, some(last))
 }
 
 fn parse_range(word: Str) -> (Length, Amount)? {

@@ -11,8 +11,8 @@ pub data Sample {
   title: Text,
   size: Length,
   column: Length,
-  // A range has every hundredth of the column's unit, from there to this. It's optional twice so
-  // that a null in the archive is found to be damage, and isn't taken for a single column.
+  // This is optional twice so that a null in the archive is found to be damage, and isn't taken for
+  // a single column. `Sample.new` and `range_end` hide that from everything but that check.
   up_to: Amount?? = none,
   paragraphs: List<Paragraph>,
   from_version: Text? = none,  // This is set as the sample is gathered from a release.
@@ -20,16 +20,36 @@ pub data Sample {
 
 pub Sample is Json
 
-pub fn Sample.is_range(self) -> Bool { @up_to is not none }
+pub fn Sample.new(
+  title: Str,
+  size: Length,
+  column: Length,
+  range_end: Amount?,
+  paragraphs: [Paragraph],
+) -> Sample {
+  claim result.range_end() == range_end and result.paragraphs == paragraphs
+
+  up_to: Amount?? = if range_end is some(widest) { some(some(widest)) } else { none }
+  Sample { title, size, column, up_to, paragraphs }
+}
+
+// A range has every hundredth of the column's unit, from there to this. A single column has none.
+fn Sample.range_end(self) -> Amount? {
+  // Both `has_column` and `columns` rely on this, so it has a claim of its own.
+  claim every widest: Amount { (result == some(widest)) == (@up_to == some(some(widest))) }
+
+  try @up_to
+}
+
+pub fn Sample.is_range(self) -> Bool { @range_end() is not none }
 
 pub spec fn Sample.has_column(self, column: Int) -> Bool {
-  some(some(widest)) = @up_to else return column == @column.amount.units
+  widest = @range_end() else return column == @column.amount.units
   @column.amount.units <= column <= widest.units
 }
 
 pub fn Sample.columns(self) -> Stretch {
-  first = @column.amount.units
-  Stretch { first, last: if @up_to is some(some(widest)) { widest.units } else { first } }
+  Stretch { first: @column.amount.units, last: (@range_end() else @column.amount).units }
 }
 
 // The sample as it would be if its heading gave just one of its columns.

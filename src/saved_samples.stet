@@ -12,12 +12,20 @@ pub fn could_be_supplied(samples: [Sample]) -> Bool {
 
 fn could_be_sample(sample: Sample) -> Bool {
   could_be_title(sample.title)
-    and (not sample.is_range() or sample.columns().size() > 1)
+    and could_be_columns(sample)
     and sample.from_version is none
     and not sample.paragraphs.is_empty()
     and every at, paragraph in sample.paragraphs {
       paragraph.number == at + 1 and could_be_paragraph(paragraph.words)
     }
+}
+
+fn could_be_columns(sample: Sample) -> Bool {
+  match sample.up_to {
+    none => true
+    some(none) => false  // The archive has a null, which `ship` never saves.
+    some(some(widest)) => sample.column.amount < widest
+  }
 }
 
 fn could_be_title(title: Str) -> Bool {
