@@ -3,9 +3,10 @@
 import io
 import json { Json }
 import unicode
+import ./release { Release }
 import ./saved_samples
 import ./typesetting
-import ./verdicts { Release, Verdict }
+import ./verdicts { Verdict }
 
 pub data Entry { name: Text, verdict: Verdict, notes: List<Text>, release: Release }
 pub Entry is Json { is_saved = true }

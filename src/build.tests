@@ -1,4 +1,5 @@
-import ./verdicts { Release }
+import ./release { Release }
+import ./verdicts
 
 const valid: List<Text> = [
   "space 2\na 5\nU+00E4 5\nf 3\ni 2 // narrow\n",

@@ -1,6 +1,6 @@
 // Gathers the samples that a build is judged by: its own, and all that its font has shipped.
+import ./release { Release }
 import ./samples { Paragraph, Sample, Setting }
-import ./verdicts { Release }
 
 // The build's samples and every release's, with nothing left out.
 pub spec fn all_samples(releases: [Release], own: [Sample]) -> [Sample] {

@@ -8,10 +8,11 @@ import ./build { Build }
 import ./changes { Change }
 import ./coverage
 import ./gathering
+import ./release { Release }
 import ./release_notes { Tolerance }
 import ./report
 import ./rows { Mistake }
-import ./verdicts { Release, Verdict }
+import ./verdicts { Verdict }
 
 // Decides whether a new build of a font would move line breaks in customers' documents.
 data Options {

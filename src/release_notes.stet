@@ -3,8 +3,9 @@ import ./changes { Change }
 import ./font { Font }
 import ./glyphs
 import ./outlook { Outlook }
+import ./release { Release }
 import ./samples { Sample }
-import ./verdicts { Release, Review }
+import ./verdicts { Review }
 import ./wording { section }
 
 // The notes leave out a pair that's respaced by at most this many font units, either way.

@@ -1,9 +1,9 @@
 // Small fonts for tests. A Sketch is a plain model of a font, and shares no logic with the program.
 import ./font { Font }
+import ./release { Release }
 import ./sample_file
 import ./samples { Sample }
 import ./tables
-import ./verdicts { Release }
 
 // Builds a font from tables whose rows are separated by semicolons.
 pub fn font_of(

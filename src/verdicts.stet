@@ -7,6 +7,7 @@ import ./gathering
 import ./glyphs { Glyph }
 import ./moves { Reflow }
 import ./ranges { Summary }
+import ./release { Release }
 import ./samples { Sample, Setting }
 import ./setter { Setter }
 
@@ -17,14 +18,6 @@ pub table Verdict | description: Str {
 }
 
 pub Verdict is Json
-
-// Earlier versions of this program saved no samples.
-pub data Release { version: Text, font: Font, samples: List<Sample>? = none }
-pub Release is Json { null_is_none = false }
-
-pub fn Release.saved_samples(self) -> [Sample] {
-  if @samples is some(saved) { saved } else { [] }
-}
 
 // A range has a summary, and then the label and the reflows are its narrowest moving column's.
 pub data MovedSample { summary: Summary?, label: Text, reflows: List<Reflow> }
