@@ -1,4 +1,6 @@
 // Decides what kind of release a build would be.
+part proofs/verdicts
+
 import json { Json }
 import ./changes { Change, Counts }
 import ./coverage
@@ -54,28 +56,6 @@ pub spec fn adds_nothing(was: Font, now: Font) -> Bool {
 
 spec fn keeps_breaks(was: Font, now: Font, samples: [Sample]) -> Bool {
   every sample in samples { ranges.keeps_every_column(was, now, sample) }
-}
-
-// Only the paragraphs' settings matter, and not how often or under what title each comes.
-proof fn repeats_add_nothing(was: Font, now: Font, samples: [Sample], repeats: [Sample]) {
-  require every setting: Setting {
-    if gathering.has_setting(repeats, setting) { gathering.has_setting(samples, setting) }
-  }
-
-  claim if keeps_breaks(was, now, samples) { keeps_breaks(was, now, repeats) }
-
-  if keeps_breaks(was, now, samples) {
-    prove every repeat in repeats { ranges.keeps_every_column(was, now, repeat) } by {
-      prove every paragraph in repeat.paragraphs {
-        ranges.keeps_paragraph(was, now, repeat, paragraph.words)
-      } by {
-        spec setting = repeat.setting_of(paragraph)
-        if samples.first_where(sample => sample.has_setting(setting)) is some(first) {
-          ranges.settings_decide(was, now, first, repeat, paragraph)
-        }
-      }
-    }
-  }
 }
 
 // If the latest release lacks the glyph, it's as wide as in the last one that had it.
@@ -212,20 +192,6 @@ pub fn review(releases: [Release], font: Font, own: [Sample]) -> Review {
   }
 }
 
-// Leaving out the repeated paragraphs changes no release's verdict.
-pub proof fn gathering_keeps_verdicts(releases: [Release], font: Font, own: [Sample]) {
-  spec gathered = gathering.gather(releases, own)
-  spec all = gathering.all_samples(releases, own)
-  claim every release in releases {
-    keeps_breaks(release.font, font, gathered) == keeps_breaks(release.font, font, all)
-      and verdict_from(release.font, font, gathered) == verdict_from(release.font, font, all)
-  } by {
-    // Each list has the other's settings, so a break that moves in one moves in both.
-    repeats_add_nothing(release.font, font, gathered, all)
-    repeats_add_nothing(release.font, font, all, gathered)
-  }
-}
-
 fn compare_each(releases: [Release], font: Font, samples: [Sample]) -> List<Comparison> {
   claim result.size == releases.size
   claim every at, comparison in result {
@@ -257,28 +223,6 @@ fn compare(release: Release, font: Font, found: [Change], samples: [Sample]) -> 
     moved,
     stand_ins: coverage.stand_ins(release.font, font, samples),
   }
-}
-
-pub proof fn breaking_changes_are_found(was: Font, now: Font, found: [Change]) {
-  require every change: Change { found.has(change) == changes.happened(change, was, now) }
-  claim found.any(is_always_breaking) == not keeps_widths(was, now)
-
-  prove was.units_per_em == now.units_per_em
-    or found.has(:units_per_em(was.units_per_em, now.units_per_em))
-  prove every glyph, width in was.widths {
-    if now.widths.get(glyph) is some(after) {
-      after == width or found.has(:width(glyph, width, after))
-    } else {
-      found.has(:removed(glyph))
-    }
-  }
-}
-
-proof fn additions_are_found(was: Font, now: Font, found: [Change]) {
-  require every change: Change { found.has(change) == changes.happened(change, was, now) }
-  claim found.any(change => change is :added(_)) == not adds_nothing(was, now)
-
-  prove every glyph, _ in now.widths { was.widths.has(glyph) or found.has(:added(glyph)) }
 }
 
 fn moved_samples(was: Font, now: Font, samples: [Sample]) -> List<MovedSample> {
