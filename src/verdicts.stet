@@ -45,115 +45,6 @@ pub data Review {
   earlier: List<Comparison>,  // The newest comes first.
 }
 
-pub spec fn keeps_widths(was: Font, now: Font) -> Bool {
-  was.units_per_em == now.units_per_em
-    and every glyph, width in was.widths { now.widths.get(glyph) == width }
-}
-
-pub spec fn adds_nothing(was: Font, now: Font) -> Bool {
-  every glyph, _ in now.widths { was.widths.has(glyph) }
-}
-
-spec fn keeps_breaks(was: Font, now: Font, samples: [Sample]) -> Bool {
-  every sample in samples { ranges.keeps_every_column(was, now, sample) }
-}
-
-// If the latest release lacks the glyph, it's as wide as in the last one that had it.
-spec fn is_back_as_it_was(releases: [Release], glyph: Glyph, width: Int) -> Bool {
-  every at in 0..releases.size - 1 {
-    if is_last_with(releases, at, glyph) {
-      releases[at].font.widths.get(glyph) is some(last) and last == width
-    }
-  }
-}
-
-spec fn is_last_with(releases: [Release], at: Int, glyph: Glyph) -> Bool {
-  0 <= at < releases.size
-    and releases[at].font.widths.has(glyph)
-    and every later in at + 1..releases.size { not releases[later].font.widths.has(glyph) }
-}
-
-// What the build is to a customer who has `was`.
-pub spec fn verdict_from(was: Font, now: Font, samples: [Sample]) -> Verdict {
-  opaque
-  if not (keeps_widths(was, now) and keeps_breaks(was, now, samples)) { return :breaking }
-  if adds_nothing(was, now) { :fix } else { :addition }
-}
-
-// What the build is to the foundry. A first release is an addition.
-pub spec fn due_verdict(releases: [Release], font: Font, own: [Sample]) -> Verdict {
-  newest = releases.last() else return :addition
-  if not every glyph, width in font.widths { is_back_as_it_was(releases, glyph, width) } {
-    return :breaking
-  }
-
-  verdict_from(newest.font, font, gathering.all_samples(releases, own))
-}
-
-pub spec fn is_about(
-  comparison: Comparison,
-  release: Release,
-  font: Font,
-  samples: [Sample],
-) -> Bool {
-  comparison.version == release.version
-    and comparison.verdict == verdict_from(release.font, font, samples)
-    and traces_samples(comparison.moved, release.font, font, samples)
-}
-
-// The samples that break differently are listed, in order, and each is traced.
-spec fn traces_samples(moved: [MovedSample], was: Font, now: Font, samples: [Sample]) -> Bool {
-  opaque
-  reflowed = samples.filter(sample => not ranges.keeps_every_column(was, now, sample))
-  moved.size == reflowed.size
-    and every at, listed in moved { is_listing_of(listed, was, now, reflowed[at]) }
-}
-
-// A range is summed up, and traced in the narrowest column that moves.
-spec fn is_listing_of(listed: MovedSample, was: Font, now: Font, sample: Sample) -> Bool {
-  opaque
-  if not sample.is_range() {
-    return listed.summary is none and moves.traces_sample(listed.reflows, was, now, sample)
-  }
-
-  summary = listed.summary else return false
-  narrowest = summary.moving.stretches.first()?.first else return false
-  ranges.is_summary_of(summary, was, now, sample)
-    and ranges.moves_in(was, now, sample, narrowest)
-    and (every column in 1..narrowest { not ranges.moves_in(was, now, sample, column) })
-    and moves.traces_sample(listed.reflows, was, now, sample.alone(narrowest))
-}
-
-// Every release gets a verdict and traces of its own, by the same rules and under its own version.
-pub spec fn judges_each_release(
-  review: Review,
-  releases: [Release],
-  font: Font,
-  samples: [Sample],
-) -> Bool {
-  review.earlier.size == releases.size - 1
-    and is_about(review.latest, releases[releases.size - 1], font, samples)
-    and every at, comparison in review.earlier {
-      is_about(comparison, releases[releases.size - 2 - at], font, samples)
-    }
-}
-
-// The build is breaking from a release in which any paragraph that was ever shipped breaks
-// differently, whatever its own samples are.
-spec fn hides_no_reflow(review: Review, releases: [Release], font: Font) -> Bool {
-  every at, release in releases {
-    if any shipped in releases {
-      shipped.samples is some(saved) and not keeps_breaks(release.font, font, saved)
-    } {
-      if at == releases.size - 1 {
-        review.verdict is :breaking
-      } else {
-        review.earlier.get(releases.size - 2 - at)?.verdict == :breaking
-      }
-    }
-  }
-}
-
 // `releases` are in the order that they were shipped, and `own` are the build's samples.
 pub fn review(releases: [Release], font: Font, own: [Sample]) -> Review {
   require releases.size > 0
@@ -163,8 +54,7 @@ pub fn review(releases: [Release], font: Font, own: [Sample]) -> Review {
     result.changes.has(change) == changes.happened(change, newest, font)
   }
 
-  // Whatever the samples do, nothing is removed or resized unless the build is breaking.
-  claim result.verdict is :breaking or keeps_widths(newest, font)
+  // Removing or resizing a glyph is breaking, whatever the samples do.
   claim (result.verdict is not :breaking)
     == (keeps_widths(newest, font)
       and keeps_breaks(newest, font, gathering.all_samples(releases, own))
@@ -283,4 +173,115 @@ fn comeback(releases: [Release], glyph: Glyph, now: Int) -> Comeback? {
   was = releases[at].font.widths[glyph]
   if at == releases.size - 1 or was == now { return none }
   Comeback { glyph, version: releases[at].version, was, now }
+}
+
+// The rest defines the terms that the claims use. None of it runs.
+
+pub spec fn keeps_widths(was: Font, now: Font) -> Bool {
+  was.units_per_em == now.units_per_em
+    and every glyph, width in was.widths { now.widths.get(glyph) == width }
+}
+
+pub spec fn adds_nothing(was: Font, now: Font) -> Bool {
+  every glyph, _ in now.widths { was.widths.has(glyph) }
+}
+
+spec fn keeps_breaks(was: Font, now: Font, samples: [Sample]) -> Bool {
+  every sample in samples { ranges.keeps_every_column(was, now, sample) }
+}
+
+// If the latest release lacks the glyph, it's as wide as in the last one that had it.
+spec fn is_back_as_it_was(releases: [Release], glyph: Glyph, width: Int) -> Bool {
+  every at in 0..releases.size - 1 {
+    if is_last_with(releases, at, glyph) {
+      releases[at].font.widths.get(glyph) is some(last) and last == width
+    }
+  }
+}
+
+spec fn is_last_with(releases: [Release], at: Int, glyph: Glyph) -> Bool {
+  0 <= at < releases.size
+    and releases[at].font.widths.has(glyph)
+    and every later in at + 1..releases.size { not releases[later].font.widths.has(glyph) }
+}
+
+// What the build is to a customer who has `was`.
+pub spec fn verdict_from(was: Font, now: Font, samples: [Sample]) -> Verdict {
+  opaque
+  if not (keeps_widths(was, now) and keeps_breaks(was, now, samples)) { return :breaking }
+  if adds_nothing(was, now) { :fix } else { :addition }
+}
+
+// What the build is to the foundry. A first release is an addition.
+pub spec fn due_verdict(releases: [Release], font: Font, own: [Sample]) -> Verdict {
+  newest = releases.last() else return :addition
+  if not every glyph, width in font.widths { is_back_as_it_was(releases, glyph, width) } {
+    return :breaking
+  }
+
+  verdict_from(newest.font, font, gathering.all_samples(releases, own))
+}
+
+pub spec fn is_about(
+  comparison: Comparison,
+  release: Release,
+  font: Font,
+  samples: [Sample],
+) -> Bool {
+  comparison.version == release.version
+    and comparison.verdict == verdict_from(release.font, font, samples)
+    and traces_samples(comparison.moved, release.font, font, samples)
+}
+
+// The samples that break differently are listed, in order, and each is traced.
+spec fn traces_samples(moved: [MovedSample], was: Font, now: Font, samples: [Sample]) -> Bool {
+  opaque
+  reflowed = samples.filter(sample => not ranges.keeps_every_column(was, now, sample))
+  moved.size == reflowed.size
+    and every at, listed in moved { is_listing_of(listed, was, now, reflowed[at]) }
+}
+
+// A range is summed up, and traced in the narrowest column that moves.
+spec fn is_listing_of(listed: MovedSample, was: Font, now: Font, sample: Sample) -> Bool {
+  opaque
+  if not sample.is_range() {
+    return listed.summary is none and moves.traces_sample(listed.reflows, was, now, sample)
+  }
+
+  summary = listed.summary else return false
+  narrowest = summary.moving.stretches.first()?.first else return false
+  ranges.is_summary_of(summary, was, now, sample)
+    and ranges.moves_in(was, now, sample, narrowest)
+    and (every column in 1..narrowest { not ranges.moves_in(was, now, sample, column) })
+    and moves.traces_sample(listed.reflows, was, now, sample.alone(narrowest))
+}
+
+// Every release gets a verdict and traces of its own, by the same rules and under its own version.
+pub spec fn judges_each_release(
+  review: Review,
+  releases: [Release],
+  font: Font,
+  samples: [Sample],
+) -> Bool {
+  review.earlier.size == releases.size - 1
+    and is_about(review.latest, releases[releases.size - 1], font, samples)
+    and every at, comparison in review.earlier {
+      is_about(comparison, releases[releases.size - 2 - at], font, samples)
+    }
+}
+
+// The build is breaking from a release in which any paragraph that was ever shipped breaks
+// differently, whatever its own samples are.
+spec fn hides_no_reflow(review: Review, releases: [Release], font: Font) -> Bool {
+  every at, release in releases {
+    if any shipped in releases {
+      shipped.samples is some(saved) and not keeps_breaks(release.font, font, saved)
+    } {
+      if at == releases.size - 1 {
+        review.verdict is :breaking
+      } else {
+        review.earlier.get(releases.size - 2 - at)?.verdict == :breaking
+      }
+    }
+  }
 }
