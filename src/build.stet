@@ -1,6 +1,7 @@
 // The folder that a designer supplies for a release.
 import io
 import ./font { Font }
+import ./release { Release }
 import ./rows { File, Mistake }
 import ./sample_file
 import ./samples { Sample }
@@ -9,6 +10,10 @@ import ./tables
 pub data Build { name: Text, version: Text, font: Font, samples: List<Sample> }
 
 pub fn Build.title(self) -> Text { "{@name} {@version}" }
+
+pub fn Build.is_shipped(self, releases: [Release]) -> Bool {
+  releases.any(release => release.version == @version)
+}
 
 // Every file has to be there, so that a misnamed one isn't taken for an empty table.
 pub fn read(folder: Path) -> Build {

@@ -6,8 +6,6 @@ import system
 import ./archive { Entry }
 import ./build { Build }
 import ./changes { Change }
-import ./coverage
-import ./gathering
 import ./release { Release }
 import ./release_notes { Tolerance }
 import ./report
@@ -63,15 +61,7 @@ fn check(archive_folder: Path, build_folder: Path) -> u8 {
   candidate = build.read(build_folder)
   releases = releases_to_compare(archive_folder, candidate)
   review = verdicts.review(releases, candidate.font, candidate.samples)
-
-  // This isn't part of the review, since it can be long and the notes have no use for it.
-  untried = coverage.untried(
-    releases[releases.size - 1].font,
-    candidate.font,
-    review.changes,
-    gathering.gather(releases, candidate.samples),
-  )
-  print(report.write(candidate.title(), review, untried, is_shipped(candidate, releases)))
+  print(report.write(candidate, releases, review))
   if review.verdict is :breaking { exit_breaking } else { 0 }
 }
 
@@ -91,7 +81,7 @@ fn notes(archive_folder: Path, build_folder: Path, options: Notes) {
 
   candidate = build.read(build_folder)
   releases = releases_to_compare(archive_folder, candidate)
-  if is_shipped(candidate, releases) {
+  if candidate.is_shipped(releases) {
     fail refusal("{candidate.title()} has already been shipped. To read its notes, use history")
   }
 
@@ -105,10 +95,6 @@ fn releases_to_compare(archive_folder: Path, candidate: Build) -> List<Release> 
   releases = load_releases(archive_folder, candidate.name)
   if releases.is_empty() { fail never_shipped(candidate.name) }
   releases
-}
-
-fn is_shipped(candidate: Build, releases: [Release]) -> Bool {
-  releases.any(release => release.version == candidate.version)
 }
 
 fn ship(archive_folder: Path, build_folder: Path, options: Ship) {
@@ -154,9 +140,7 @@ fn ship(archive_folder: Path, build_folder: Path, options: Ship) {
 
   candidate = build.read(build_folder)
   releases = load_releases(archive_folder, candidate.name)
-  if is_shipped(candidate, releases) {
-    fail refusal("{candidate.title()} has already been shipped")
-  }
+  if candidate.is_shipped(releases) { fail refusal("{candidate.title()} has already been shipped") }
 
   if releases.is_empty() and not options.first { fail never_shipped(candidate.name) }
   if not releases.is_empty() and options.first {

@@ -1,22 +1,28 @@
 // The report that `check` prints for the designer.
+import ./build { Build }
 import ./causes { Cause }
 import ./changes { Change, Counts }
+import ./coverage
 import ./glyphs
 import ./moves { Reflow, Shift }
 import ./ranges { Summary }
+import ./release { Release }
 import ./verdicts { Comparison, Review }
 import ./wording { section }
 
-pub fn write(
-  title: Str,
-  review: Review,
-  untried: [Change] = [],
-  is_shipped: Bool = false,
-) -> List<Text> {
+// `review` is that of the candidate against these releases.
+pub fn write(candidate: Build, releases: [Release], review: Review) -> List<Text> {
+  require releases.size > 0
+
+  // This isn't part of the review, since it can be long and the notes have no use for it.
+  latest_font = releases[releases.size - 1].font
+  untried = coverage.untried(latest_font, candidate.font, review.changes, review.samples)
+
+  title = candidate.title()
   version = review.latest.version
   why = reason(review.latest, review.comebacks.size)
   var lines: List<Text> = ["{title} is {review.verdict.description}: {why}."]
-  if is_shipped {
+  if candidate.is_shipped(releases) {
     lines.push("{title} has already been shipped, so this build needs a new version.")
   }
 

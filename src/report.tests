@@ -1,12 +1,21 @@
 import ./reading { blanks_in, changes_in, lists_exactly, number_in, section_of }
 import ./sketches { Column, Edit, SampleWord, Sketch, font_of, releases_of, sample_of }
 import ./release_notes
+import ./font { Font }
 import ./sample_file
+import ./samples { Sample }
+
+// What `check` prints for the next version of a font, whose releases are given oldest first.
+fn report_on(shipped: [Font], font: Font, samples: [Sample]) -> List<Text> {
+  releases = releases_of(shipped)
+  candidate = Build { name: "Rigi", version: "{shipped.size + 1}", font, samples }
+  write(candidate, releases, verdicts.review(releases, font, samples))
+}
 
 test "each paragraph is shown with its own causes" {
   was = font_of("space 1; a 2; f 2; i 2", "f_f 3")
   now = font_of("space 1; a 1; f 2; i 2", "f_i 1")
-  review = verdicts.review(releases_of([was]), now, [sample_of("aa aa\n\na\n\nfffi a", 8)])
+  lines = report_on([was], now, [sample_of("aa aa\n\na\n\nfffi a", 8)])
   expected = """
     Rigi 2 is a breaking change: it removes 1 glyph, alters 1 shipped width, adds 1 glyph, and reflows 1 sample.
 
@@ -31,15 +40,14 @@ test "each paragraph is shown with its own causes" {
             -2  removed ligature f_f and new ligature f_i
             -1  width of a: 2 → 1
     """
-  expect write("Rigi 2", review).join("\n") == expected
+  expect lines.join("\n") == expected
 }
 
 // "zz" was on line 3, and still is.
 test "a line that starts at a new word is traced to the line above too" {
   letters = "space 1; a 2; f 2; i 2; z 2"
-  releases = releases_of([font_of(letters)])
   now = font_of(letters, kerning: "a a -2; z z 1")
-  review = verdicts.review(releases, now, [sample_of("aa ff i zz", 7)])
+  lines = report_on([font_of(letters)], now, [sample_of("aa ff i zz", 7)])
   expected = """
     "Test", 1000pt in 7pt, paragraph 1
       was  1 | aa
@@ -52,7 +60,7 @@ test "a line that starts at a new word is traced to the line above too" {
       Line 2 has no room for "zz", which would have fitted with 0 units to spare and is now 1 over:
           +1  spacing of z before z: 0 → 1
     """
-  expect section_of(write("2", review), "Samples, compared with 1").join("\n") == expected
+  expect section_of(lines, "Samples, compared with 1").join("\n") == expected
 }
 
 test "the report and the notes, read back, have each change once and no other" (
@@ -61,11 +69,12 @@ test "the report and the notes, read back, have each change once and no other" (
 ) {
   was = Sketch {}.edited(history)
   now = was.edited(edits).font()
-  review = verdicts.review(releases_of([was.font()]), now, [sample_of("a", 9)])
+  (shipped, samples) = ([was.font()], [sample_of("a", 9)])
+  lines = report_on(shipped, now, samples)
   real = changes.between(was.font(), now)
-  expect lists_exactly(changes_in(section_of(write("2", review), "Changes since 1")), real)
+  expect lists_exactly(changes_in(section_of(lines, "Changes since 1")), real)
 
-  notes = release_notes.draft("2", review, 0)
+  notes = release_notes.draft("2", verdicts.review(releases_of(shipped), now, samples), 0)
   added = real.filter(change => change is :added(_))
   spaced = real.filter(change => change is :spacing(_, _, _, _))
   others = real.filter(change => not added.has(change) and not spaced.has(change))
@@ -89,11 +98,10 @@ fn move_in(line: Str) -> Int? {
 }
 
 test "the printed causes of a line add up to its printed move" (edits: List<Edit>, column: Column) {
-  releases = releases_of([Sketch {}.font()])
   sample = sample_of("a fi affia i ffi fia fa f", column, 16)
-  review = verdicts.review(releases, Sketch {}.edited(edits).font(), [sample])
+  lines = report_on([Sketch {}.font()], Sketch {}.edited(edits).font(), [sample])
   var owed = 0
-  for line in section_of(write("2", review), "Samples, compared with 1") {
+  for line in section_of(lines, "Samples, compared with 1") {
     if move_in(line) is some(units) {
       expect owed == 0
       owed = units
@@ -113,9 +121,8 @@ test "a line is told in the past tense only if the old font really started it th
   now = was.edited(edits)
   text = "a fi affia i ffi fia fa f"
   words = text.words().map(word => "{word}")
-  releases = releases_of([was.font()])
-  review = verdicts.review(releases, now.font(), [sample_of(text, column, 16)])
-  printed = section_of(write("2", review), "Samples, compared with 1").map(line => line.trim())
+  lines = report_on([was.font()], now.font(), [sample_of(text, column, 16)])
+  printed = section_of(lines, "Samples, compared with 1").map(line => line.trim())
   old_starts = was.set(words, column, now).map(line => line.0)
   for index, (start, _) in now.set(words, column, was) {
     is_new_start = not old_starts.has(start)
@@ -135,9 +142,8 @@ test "each release's stand-ins are the sample's characters that it or the build 
 ) {
   now = Sketch {}.edited(edits)
   shipped = histories.map(history => Sketch {}.edited(history))
-  releases = releases_of(shipped.map(was => was.font()))
   text = (words + [SampleWord.fi]).map(word => word.name).join(" ")
-  lines = write("4", verdicts.review(releases, now.font(), [sample_of(text, 20, 16)]))
+  lines = report_on(shipped.map(was => was.font()), now.font(), [sample_of(text, 20, 16)])
   for at, was in shipped {
     lacking =
       glyphs.characters(text).filter(each => not (was.can_write(each) and now.can_write(each)))
@@ -149,8 +155,8 @@ test "each release's stand-ins are the sample's characters that it or the build 
 // The build has no spacing. Each release's is given, oldest first.
 fn report_on_range(kernings: [Str], samples_text: Str) -> List<Text> {
   letters = "space 250; a 500; b 500; c 500"
-  releases = releases_of(kernings.map(kerning => font_of(letters, kerning: kerning)))
-  write("3", verdicts.review(releases, font_of(letters), sample_file.read(samples_text)))
+  shipped = kernings.map(kerning => font_of(letters, kerning: kerning))
+  report_on(shipped, font_of(letters), sample_file.read(samples_text))
 }
 
 // The first paragraph gives the trace, and the five stretches that are printed.
@@ -183,7 +189,7 @@ test "changes that are blamed together get a line each, and ties go by code poin
   was = font_of("space 1; B 2; a 2; ä 2; f 2; i 2", "f_f 3")
   now = font_of("space 1; B 1; a 1; ä 1; f 2; i 2", "f_i 1")
   sample = sample_file.read("== A | 1000pt | 1pt..20pt\nfffi äaB")
-  lines = write("2", verdicts.review(releases_of([was]), now, sample))
+  lines = report_on([was], now, sample)
   expect section_of(lines, "Samples, compared with 1")[..7] == [
     `"A", 1000pt in 1pt..20pt, moves in 500 of 1,901 columns`,
     "  at 9pt..13.99pt",

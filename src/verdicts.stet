@@ -39,6 +39,7 @@ pub data Comeback { glyph: Glyph, version: Text, was: Int, now: Int }
 // Only the changes since the latest release are kept, since each list can be as large as a font.
 pub data Review {
   verdict: Verdict,
+  samples: List<Sample>,  // These were set: the build's, and then the saved ones.
   changes: List<Change>,
   comebacks: List<Comeback>,
   latest: Comparison,
@@ -64,6 +65,7 @@ pub fn review(releases: [Release], font: Font, own: [Sample]) -> Review {
   }
 
   claim result.verdict == due_verdict(releases, font, own)
+  claim result.samples == gathering.gather(releases, own)
   claim judges_each_release(result, releases, font, gathering.gather(releases, own))
   claim hides_no_reflow(result, releases, font)
 
@@ -79,6 +81,7 @@ pub fn review(releases: [Release], font: Font, own: [Sample]) -> Review {
     changes: since_latest,
     latest,
     earlier: compare_each(releases[..last], font, samples),
+    samples,
   }
 }
 
