@@ -1,16 +1,16 @@
-// The command line, and the exit codes.
+// The command line, the steps of each command, and the exit codes.
 import cli
 import io
 import printf
 import system
-import ./archive { Entry }
+import ./archive
 import ./build { Build }
-import ./changes { Change }
 import ./release { Release }
 import ./release_notes { Tolerance }
 import ./report
 import ./rows { Mistake }
-import ./verdicts { Verdict }
+import ./shipping
+import ./verdicts
 
 // Decides whether a new build of a font would move line breaks in customers' documents.
 data Options {
@@ -55,7 +55,12 @@ fn check(archive_folder: Path, build_folder: Path) -> u8 {
   claim if succeeds {
     last build.read returned candidate
       and last load_releases returned shipped
-      and result == if due_verdict(shipped, candidate) is :breaking { 1 } else { 0 }
+      and result
+        == if verdicts.due_verdict(shipped, candidate.font, candidate.samples) is :breaking {
+          1
+        } else {
+          0
+        }
   }
 
   candidate = build.read(build_folder)
@@ -69,7 +74,7 @@ fn notes(archive_folder: Path, build_folder: Path, options: Notes) {
   claim before print(lines) {
     last build.read returned candidate
       and last load_releases returned shipped
-      and lists_notable_pairs(lines, shipped, candidate, options.omit_spacing)
+      and release_notes.lists_notable_pairs(lines, shipped, candidate.font, options.omit_spacing)
   }
 
   // A version has one set of notes, so none are drafted once it's been shipped.
@@ -102,7 +107,7 @@ fn ship(archive_folder: Path, build_folder: Path, options: Ship) {
     last load_releases returned shipped
       and shipped_count == shipped.size
       and (options.breaking
-        or (entry.verdict is not :breaking and is_compatible(shipped, entry.release)))
+        or (entry.verdict is not :breaking and shipping.is_compatible(shipped, entry.release)))
   }
 
   // The releases are those of the build's font, in the archive that it's saved to.
@@ -116,8 +121,8 @@ fn ship(archive_folder: Path, build_folder: Path, options: Ship) {
     folder == archive_folder
       and last build.read returned candidate
       and last load_releases returned shipped
-      and is_record_of(entry, candidate)
-      and entry.verdict == due_verdict(shipped, candidate)
+      and shipping.is_record_of(entry, candidate)
+      and entry.verdict == verdicts.due_verdict(shipped, candidate.font, candidate.samples)
       and options.first == shipped.is_empty()
       and every release in shipped { release.version != candidate.version }
   }
@@ -128,14 +133,17 @@ fn ship(archive_folder: Path, build_folder: Path, options: Ship) {
   claim if last build.read returned candidate and last load_releases returned shipped {
     (archive.add called)
       == (options.first == shipped.is_empty()
-        and (options.breaking or due_verdict(shipped, candidate) is not :breaking)
+        and (options.breaking
+          or verdicts.due_verdict(shipped, candidate.font, candidate.samples) is not :breaking)
         and every release in shipped { release.version != candidate.version })
   }
 
   claim before archive.add(_, _, entry) {
     last build.read returned candidate
       and last load_releases returned shipped
-      and lists_notable_pairs(entry.notes, shipped, candidate, options.omit_spacing)
+      and release_notes.lists_notable_pairs(
+        entry.notes, shipped, candidate.font, options.omit_spacing,
+      )
   }
 
   candidate = build.read(build_folder)
@@ -147,7 +155,7 @@ fn ship(archive_folder: Path, build_folder: Path, options: Ship) {
     fail refusal("{candidate.name} already has a first release")
   }
 
-  entry = draft_entry(releases, candidate, options.omit_spacing)
+  entry = shipping.draft_entry(releases, candidate, options.omit_spacing)
   if entry.verdict is :breaking and not options.breaking {
     fail Stop {
       code: exit_breaking,
@@ -157,62 +165,6 @@ fn ship(archive_folder: Path, build_folder: Path, options: Ship) {
 
   archive.add(archive_folder, releases.size, entry)
   print(entry.notes)
-}
-
-spec fn is_compatible(shipped: [Release], next: Release) -> Bool {
-  latest = shipped.last() else return true
-  verdicts.keeps_widths(latest.font, next.font)
-}
-
-spec fn due_verdict(shipped: [Release], candidate: Build) -> Verdict {
-  verdicts.due_verdict(shipped, candidate.font, candidate.samples)
-}
-
-spec fn is_record_of(entry: Entry, candidate: Build) -> Bool {
-  entry.name == candidate.name
-    and entry.release.version == candidate.version
-    and identical(entry.release.font, candidate.font)
-    and entry.release.samples == candidate.samples
-}
-
-// Each pair that differs from the latest release by more than the tolerance is in the notes.
-spec fn lists_notable_pairs(
-  lines: [Text],
-  shipped: [Release],
-  candidate: Build,
-  tolerance: Tolerance,
-) -> Bool {
-  latest = shipped.last() else return true
-  every change: Change {
-    if changes.happened(change, latest.font, candidate.font) {
-      release_notes.lists_if_notable(lines, change, tolerance)
-    }
-  }
-}
-
-fn draft_entry(releases: [Release], candidate: Build, tolerance: Tolerance) -> Entry {
-  claim is_record_of(result, candidate) and result.verdict == due_verdict(releases, candidate)
-  claim result.verdict is :breaking or is_compatible(releases, result.release)
-  claim lists_notable_pairs(result.notes, releases, candidate, tolerance)
-
-  name = candidate.name
-  release = Release { version: candidate.version, font: candidate.font, samples: candidate.samples }
-  if releases.is_empty() {
-    return Entry {
-      name,
-      verdict: :addition,
-      notes: release_notes.draft_first(candidate.title(), candidate.font),
-      release,
-    }
-  }
-
-  review = verdicts.review(releases, candidate.font, candidate.samples)
-  Entry {
-    name,
-    verdict: review.verdict,
-    notes: release_notes.draft(candidate.title(), review, tolerance),
-    release,
-  }
 }
 
 fn history(archive_folder: Path, name: Str) {

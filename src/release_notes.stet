@@ -22,10 +22,23 @@ pub fn draft_first(title: Str, font: Font) -> List<Text> {
 }
 
 // If the change respaces a pair by more than the tolerance, a line of the notes gives it.
-pub spec fn lists_if_notable(notes: [Text], change: Change, tolerance: Tolerance) -> Bool {
+spec fn lists_if_notable(notes: [Text], change: Change, tolerance: Tolerance) -> Bool {
   :spacing(_, _, was, now) = change else return true
   was - tolerance <= now <= was + tolerance
     or any line: Text { wording.tells_of(line, change) and notes.has("  {line}") }
+}
+
+// Each pair that differs from the latest release by more than the tolerance is in the notes.
+pub spec fn lists_notable_pairs(
+  notes: [Text],
+  shipped: [Release],
+  font: Font,
+  tolerance: Tolerance,
+) -> Bool {
+  latest = shipped.last() else return true
+  every change: Change {
+    if changes.happened(change, latest.font, font) { lists_if_notable(notes, change, tolerance) }
+  }
 }
 
 // The tolerance only shortens the list of pairs. Even one unit can move a line break, so the
