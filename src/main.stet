@@ -103,47 +103,34 @@ fn releases_to_compare(archive_folder: Path, candidate: Build) -> List<Release> 
 }
 
 fn ship(archive_folder: Path, build_folder: Path, options: Ship) {
-  claim before archive.add(_, shipped_count, entry) {
-    last load_releases returned shipped
-      and shipped_count == shipped.size
-      and (options.breaking
-        or (entry.verdict is not :breaking and shipping.is_compatible(shipped, entry.release)))
-  }
-
-  // The releases are those of the build's font, in the archive that it's saved to.
+  // What it reads: the given build, and that font's releases in the given archive.
   claim before build.read(folder) { folder == build_folder }
   claim before load_releases(folder, name) {
     folder == archive_folder and last build.read returned candidate and name == candidate.name
   }
 
-  // What's saved is the build that was read, as a new version, with the verdict that it's due.
-  claim before archive.add(folder, _, entry) {
-    folder == archive_folder
-      and last build.read returned candidate
+  // What it saves: only a build that may ship, as it was read, with the verdict and the notes that
+  // it's due. It goes after the releases that it was compared with.
+  claim before archive.add(folder, shipped_count, entry) {
+    last build.read returned candidate
       and last load_releases returned shipped
-      and shipping.is_record_of(entry, candidate)
-      and entry.verdict == verdicts.due_verdict(shipped, candidate.font, candidate.samples)
-      and options.first == shipped.is_empty()
-      and every release in shipped { release.version != candidate.version }
+      and may_ship(candidate, shipped, options.first, options.breaking)
+      and shipping.is_entry_for(entry, shipped, candidate, options.omit_spacing)
+      and folder == archive_folder
+      and shipped_count == shipped.size
+  }
+
+  // It refuses no other build, and only succeeds once the build is saved.
+  claim if last build.read returned candidate and last load_releases returned shipped {
+    (archive.add called) == may_ship(candidate, shipped, options.first, options.breaking)
   }
 
   claim if succeeds { archive.add returned _ }
 
-  // `--omit-spacing` has no say in whether a build is accepted.
-  claim if last build.read returned candidate and last load_releases returned shipped {
-    (archive.add called)
-      == (options.first == shipped.is_empty()
-        and (options.breaking
-          or verdicts.due_verdict(shipped, candidate.font, candidate.samples) is not :breaking)
-        and every release in shipped { release.version != candidate.version })
-  }
-
+  // However verdicts are defined, it takes `--breaking` to lose a glyph, a width or the em.
   claim before archive.add(_, _, entry) {
-    last build.read returned candidate
-      and last load_releases returned shipped
-      and release_notes.lists_notable_pairs(
-        entry.notes, shipped, candidate.font, options.omit_spacing,
-      )
+    last load_releases returned shipped
+      and (options.breaking or shipping.is_compatible(shipped, entry.release))
   }
 
   candidate = build.read(build_folder)
@@ -165,6 +152,14 @@ fn ship(archive_folder: Path, build_folder: Path, options: Ship) {
 
   archive.add(archive_folder, releases.size, entry)
   print(entry.notes)
+}
+
+// `--omit-spacing` has no say in this.
+spec fn may_ship(candidate: Build, shipped: [Release], first: Bool, breaking: Bool) -> Bool {
+  first == shipped.is_empty()
+    and (breaking
+      or verdicts.due_verdict(shipped, candidate.font, candidate.samples) is not :breaking)
+    and every release in shipped { release.version != candidate.version }
 }
 
 fn history(archive_folder: Path, name: Str) {

@@ -6,10 +6,8 @@ import ./release_notes { Tolerance }
 import ./verdicts
 
 pub fn draft_entry(releases: [Release], candidate: Build, tolerance: Tolerance) -> Entry {
-  claim is_record_of(result, candidate)
-  claim result.verdict == verdicts.due_verdict(releases, candidate.font, candidate.samples)
+  claim is_entry_for(result, releases, candidate, tolerance)
   claim result.verdict is :breaking or is_compatible(releases, result.release)
-  claim release_notes.lists_notable_pairs(result.notes, releases, candidate.font, tolerance)
 
   name = candidate.name
   release = Release { version: candidate.version, font: candidate.font, samples: candidate.samples }
@@ -31,11 +29,19 @@ pub fn draft_entry(releases: [Release], candidate: Build, tolerance: Tolerance) 
   }
 }
 
-pub spec fn is_record_of(entry: Entry, candidate: Build) -> Bool {
+// It has the build as it is, the verdict that it's due, and notes with every notable pair.
+pub spec fn is_entry_for(
+  entry: Entry,
+  shipped: [Release],
+  candidate: Build,
+  tolerance: Tolerance,
+) -> Bool {
   entry.name == candidate.name
     and entry.release.version == candidate.version
     and identical(entry.release.font, candidate.font)
     and entry.release.samples == candidate.samples
+    and entry.verdict == verdicts.due_verdict(shipped, candidate.font, candidate.samples)
+    and release_notes.lists_notable_pairs(entry.notes, shipped, candidate.font, tolerance)
 }
 
 // It has every glyph of the latest release, at the same width and in the same em.
