@@ -55,12 +55,7 @@ fn check(archive_folder: Path, build_folder: Path) -> u8 {
   claim if succeeds {
     last build.read returned candidate
       and last load_releases returned shipped
-      and result
-        == if verdicts.due_verdict(shipped, candidate.font, candidate.samples) is :breaking {
-          1
-        } else {
-          0
-        }
+      and result == if is_breaking(candidate, shipped) { 1 } else { 0 }
   }
 
   candidate = build.read(build_folder)
@@ -68,6 +63,10 @@ fn check(archive_folder: Path, build_folder: Path) -> u8 {
   review = verdicts.review(releases, candidate.font, candidate.samples)
   print(report.write(candidate, releases, review))
   if review.verdict is :breaking { exit_breaking } else { 0 }
+}
+
+spec fn is_breaking(candidate: Build, shipped: [Release]) -> Bool {
+  verdicts.due_verdict(shipped, candidate.font, candidate.samples) is :breaking
 }
 
 fn notes(archive_folder: Path, build_folder: Path, options: Notes) {
@@ -136,7 +135,6 @@ fn ship(archive_folder: Path, build_folder: Path, options: Ship) {
   candidate = build.read(build_folder)
   releases = load_releases(archive_folder, candidate.name)
   if candidate.is_shipped(releases) { fail refusal("{candidate.title()} has already been shipped") }
-
   if releases.is_empty() and not options.first { fail never_shipped(candidate.name) }
   if not releases.is_empty() and options.first {
     fail refusal("{candidate.name} already has a first release")
@@ -157,8 +155,7 @@ fn ship(archive_folder: Path, build_folder: Path, options: Ship) {
 // `--omit-spacing` has no say in this.
 spec fn may_ship(candidate: Build, shipped: [Release], first: Bool, breaking: Bool) -> Bool {
   first == shipped.is_empty()
-    and (breaking
-      or verdicts.due_verdict(shipped, candidate.font, candidate.samples) is not :breaking)
+    and (breaking or not is_breaking(candidate, shipped))
     and every release in shipped { release.version != candidate.version }
 }
 
