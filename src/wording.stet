@@ -1,7 +1,7 @@
 // Puts changes into words.
 import ./changes { Change }
 import ./glyphs { Glyph, spell, spell_all }
-import ./grouping { Group }
+import ./statements { Statement }
 import ./verdicts { Comeback }
 
 pub fn describe(change: Change) -> Text {
@@ -21,8 +21,8 @@ pub fn describe_comeback(comeback: Comeback) -> Text {
 
 // The line gives this change, with its numbers, and perhaps others like it.
 pub spec fn tells_of(line: Text, change: Change) -> Bool {
-  any group: Group {
-    grouping.says(group, change) and line == describe_group(group)
+  any statement: Statement {
+    statements.says(statement, change) and line == describe_statement(statement)
   }
 }
 
@@ -31,11 +31,11 @@ pub fn describe_all(found: [Change]) -> List<Text> {
     any line in result { tells_of(line, change) }
   }
 
-  grouping.gather(found).map(describe_group)
+  statements.condense(found).map(describe_statement)
 }
 
-fn describe_group(group: Group) -> Text {
-  match group {
+fn describe_statement(statement: Statement) -> Text {
+  match statement {
     :alone(change) => describe(change)
     :removed(members) => "removed {describe_glyphs(members)}"
     :added(members) => "new {describe_glyphs(members)}"

@@ -1,16 +1,16 @@
-// Gathers changes into the lines that the report and the notes print.
+// Condenses changes into statements. The report and the notes print a line for each.
 import ./changes { Change }
 import ./glyphs { Glyph }
 
-pub type Group =
+pub type Statement =
   | alone(Change)
   | removed(List<Glyph>)
   | added(List<Glyph>)
   | pairs(lefts: List<Glyph>, rights: List<Glyph>, was: Int, now: Int)
 
 // What a reader takes a line to say. A line of pairs speaks of each left before each right.
-pub spec fn says(group: Group, change: Change) -> Bool {
-  match group {
+pub spec fn says(statement: Statement, change: Change) -> Bool {
+  match statement {
     :alone(only) => change == only
     :removed(members) => change is :removed(glyph) and members.has(glyph)
     :added(members) => change is :added(glyph) and members.has(glyph)
@@ -22,18 +22,18 @@ pub spec fn says(group: Group, change: Change) -> Bool {
   }
 }
 
-spec fn is_said(groups: [Group], change: Change) -> Bool {
-  any group in groups { says(group, change) }
+spec fn is_said(statements: [Statement], change: Change) -> Bool {
+  any statement in statements { says(statement, change) }
 }
 
 // Gives glyphs that were added or removed together one line, and likewise pairs that changed alike.
-pub fn gather(found: [Change]) -> List<Group> {
+pub fn condense(found: [Change]) -> List<Statement> {
   claim every change: Change { is_said(result, change) == found.has(change) }
 
   single_changes(found) + glyph_lists(found) + pair_blocks(found)
 }
 
-fn single_changes(found: [Change]) -> List<Group> {
+fn single_changes(found: [Change]) -> List<Statement> {
   claim every change: Change {
     is_said(result, change)
       == (found.has(change) and change is :units_per_em(_, _) | :width(_, _, _))
@@ -41,7 +41,7 @@ fn single_changes(found: [Change]) -> List<Group> {
 
   found
     .filter(change => change is :units_per_em(_, _) | :width(_, _, _))
-    .map(change => Group.alone(change))
+    .map(change => Statement.alone(change))
 }
 
 spec fn is_listed<K: Key>(lists: Map<K, List<Glyph>>, key: K, glyph: Glyph) -> Bool {
@@ -55,7 +55,7 @@ spec fn change_under(heading: Heading, glyph: Glyph) -> Change {
   if heading.is_added { :added(glyph) } else { :removed(glyph) }
 }
 
-fn glyph_lists(found: [Change]) -> List<Group> {
+fn glyph_lists(found: [Change]) -> List<Statement> {
   claim every change: Change {
     is_said(result, change) == (found.has(change) and change is :removed(_) | :added(_))
   }
@@ -87,9 +87,9 @@ fn glyph_lists(found: [Change]) -> List<Group> {
   }
 
   listed.map((heading, members) => if heading.is_added {
-    Group.added(members)
+    Statement.added(members)
   } else {
-    Group.removed(members)
+    Statement.removed(members)
   })
 }
 
@@ -118,7 +118,7 @@ fn rights_by_left(found: [Change]) -> Map<(Glyph, Int, Int), List<Glyph>> {
 }
 
 // Left sides share a line only if their right sides are exactly the same.
-fn pair_blocks(found: [Change]) -> List<Group> {
+fn pair_blocks(found: [Change]) -> List<Statement> {
   claim every change: Change {
     is_said(result, change) == (found.has(change) and change is :spacing(_, _, _, _))
   }
@@ -137,5 +137,5 @@ fn pair_blocks(found: [Change]) -> List<Group> {
     lefts.get_or_insert((members, was, now), []).push(left)
   }
 
-  lefts.map(((after, was, now), before) => Group.pairs(before, after, was, now))
+  lefts.map(((after, was, now), before) => Statement.pairs(before, after, was, now))
 }
