@@ -1,4 +1,4 @@
-import ./sketches { Column, Edit, SampleWord, Sketch, font_of, sample_of }
+import ./sketches { Edit, SampleWord, Sketch, WholePoints, font_of, sample_of }
 
 fn reflows_of(was: Font, now: Font, sample: Sample) -> List<Reflow> {
   find(Setter.new(was, now), Setter.new(now, was), sample)
@@ -56,7 +56,7 @@ test "the moved lines match a plain typesetter's, and real changes account for e
   history: List<Edit>,
   edits: List<Edit>,
   more_words: List<SampleWord>,
-  column: Column,
+  column: WholePoints,
 ) {
   was = Sketch {}.edited(history)
   now = was.edited(edits)

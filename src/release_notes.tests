@@ -1,5 +1,5 @@
 import ./reading { changes_in, lists_exactly, section_of }
-import ./sketches { Column, Edit, Mark, SampleWord, Sketch, font_of, releases_of, sample_of }
+import ./sketches { Edit, Mark, SampleWord, Sketch, WholePoints, font_of, releases_of, sample_of }
 
 const letters = "space 1; a 2; f 2; i 2"
 
@@ -60,7 +60,7 @@ test "a plain typesetter keeps the line breaks that the notes promise" (
   step: Edit,
   skipped_step: Edit,
   more_words: List<SampleWord>,
-  column: Column,
+  column: WholePoints,
   tolerance: SmallTolerance,
 ) {
   now = Sketch {}.edited(history)

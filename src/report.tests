@@ -1,5 +1,5 @@
 import ./reading { blanks_in, changes_in, lists_exactly, number_in, section_of }
-import ./sketches { Column, Edit, SampleWord, Sketch, font_of, releases_of, sample_of }
+import ./sketches { Edit, SampleWord, Sketch, WholePoints, font_of, releases_of, sample_of }
 import ./release_notes
 import ./font { Font }
 import ./sample_file
@@ -97,7 +97,10 @@ fn move_in(line: Str) -> Int? {
   -number_in(over) - number_in(spare)
 }
 
-test "the printed causes of a line add up to its printed move" (edits: List<Edit>, column: Column) {
+test "the printed causes of a line add up to its printed move" (
+  edits: List<Edit>,
+  column: WholePoints,
+) {
   sample = sample_of("a fi affia i ffi fia fa f", column, 16)
   lines = report_on([Sketch {}.font()], Sketch {}.edited(edits).font(), [sample])
   var owed = 0
@@ -115,7 +118,7 @@ test "the printed causes of a line add up to its printed move" (edits: List<Edit
 
 test "a line is told in the past tense only if the old font really started it there" (
   edits: List<Edit>,
-  column: Column,
+  column: WholePoints,
 ) {
   was = Sketch {}
   now = was.edited(edits)

@@ -164,7 +164,7 @@ pub fn sample_of(words: Str, room: Int, units_per_em: Int = 1000) -> Sample {
 
 // No sketch has an x.
 pub type SampleWord = a | f | i | fa | fi | ffi | fia | affia | ifff | axa
-pub type Column = Int where 1 <= it <= 60
+pub type WholePoints = Int where 1 <= it <= 60
 
 // A glyph, by where its text starts in the line. A stand-in has no mark.
 pub data Placed { at: Int, mark: Mark? }

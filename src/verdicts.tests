@@ -1,4 +1,4 @@
-import ./sketches { Column, Edit, Sketch, font_of, releases_of, sample_of }
+import ./sketches { Edit, Sketch, WholePoints, font_of, releases_of, sample_of }
 
 const letters = "space 1; a 2; f 2; i 2; z 2"
 
@@ -59,7 +59,7 @@ test "a removed character may only come back as it last was" {
   expect found.comebacks == [Comeback { glyph: "z", version: "2", was: 2, now: 1 }]
 }
 
-test "the verdict matches the spec's words" (history: List<Edit>, step: Edit, column: Column) {
+test "the verdict matches the spec's words" (history: List<Edit>, step: Edit, column: WholePoints) {
   was = Sketch {}.edited(history)
   now = was.edited([step])
   text = "a fi affia i ffi fia fa f"

@@ -9,10 +9,10 @@ pub table Probe | text: Str {
   ai            | "ai ai"
 }
 
-pub type ProbeColumn = Int where 17 <= it <= 23
+pub type ProbePoints = Int where 17 <= it <= 23
 
 // Builds differ only in their spacing, so nothing but a sample can make one breaking.
-pub data Draft { spacings: [SmallSpacing; 3], probes: [(Probe, ProbeColumn); 2] }
+pub data Draft { spacings: [SmallSpacing; 3], probes: [(Probe, ProbePoints); 2] }
 
 pub fn Draft.sketch(self) -> Sketch {
   Sketch {}.edited([
