@@ -3,8 +3,8 @@ import ./font { Font }
 import ./glyphs { Glyph }
 import ./kerning { PairFinder }
 
-// Something that differs between two fonts. `between` finds those that `happened`. Only
-// `coverage.untried` makes another kind: a new ligature's `spacing`, which `was` its letters'.
+// Something that differs between two fonts. `between` lists those that `happened`. `coverage` also
+// uses `spacing` for a new ligature's pairs, where `was` is the spacing that its letters had.
 pub type Change =
   | units_per_em(was: Int, now: Int)
   | removed(Glyph)
@@ -12,9 +12,8 @@ pub type Change =
   | width(Glyph, was: Int, now: Int)
   | spacing(left: Glyph, right: Glyph, was: Int, now: Int)
 
-// What it means for a change to have happened. Spacing is judged by final values alone, and only
-// for glyphs that both fonts have: the pairs of one that's added or removed are part of that
-// change.
+// What it means for a change to have happened. Spacing is judged by final values alone. The pairs
+// of a glyph that's added or removed are part of that change, and don't count as changes too.
 pub spec fn happened(change: Change, was: Font, now: Font) -> Bool {
   match change {
     :units_per_em(before, after) =>

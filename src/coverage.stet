@@ -32,8 +32,7 @@ pub fn untried(was: Font, now: Font, found: [Change], samples: [Sample]) -> List
 }
 
 // Pairs go by their glyphs, so that a new ligature's take their places among the others. The new
-// ligatures themselves were found in order. No glyph is empty, so this key keeps them so, and
-// first.
+// ligatures themselves are already in order, so they share a key that puts them before any pair.
 fn place_in_list(change: Change) -> (Str, Str) {
   if change is :spacing(left, right, _, _) { (left[..], right[..]) } else { ("", "") }
 }
