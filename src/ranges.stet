@@ -5,7 +5,7 @@ part proofs/ranges
 
 import ./blame { Blame, Slip }
 import ./changes { Change }
-import ./font { Font }
+import ./font { Font, UnitsPerEm }
 import ./lengths { Column, Unit }
 import ./lines { Line, Word }
 import ./moves
@@ -148,8 +148,8 @@ fn Passage.lay_out(self, column: Column) -> Layout {
   } by {
     spec was = moves.page_of(@was, @now, @sample.alone(each), @texts)
     spec now = moves.page_of(@now, @was, @sample.alone(each), @texts)
-    prove old_room <= was.room <= old_limit
-    prove new_room <= now.room <= new_limit
+    room_stays_within(@sample, old_em, column, each, old_limit)
+    room_stays_within(@sample, new_em, column, each, new_limit)
     slips_decide(was, now, @old_words, @new_words, old_lines, new_lines)
   }
 

@@ -49,7 +49,12 @@ pub spec fn Sample.has_column(self, column: Int) -> Bool {
 }
 
 pub fn Sample.columns(self) -> Stretch {
-  Stretch { first: @column.amount.units, last: (@range_end() else @column.amount).units }
+  claim every column: Int {
+    @has_column(column) == (result.first <= column <= result.last)
+  }
+
+  first = @column.amount.units
+  Stretch { first, last: if @range_end() is some(widest) { widest.units } else { first } }
 }
 
 // The sample as it would be if its heading gave just one of its columns.

@@ -9,6 +9,18 @@ spec fn stay_filled(words: [Word], filled: [Line], least: Int, most: Int) -> Boo
   }
 }
 
+// From `first` on, a column's room only grows, and is within the limit until `widest_with` says.
+proof fn room_stays_within(
+  sample: Sample,
+  em: UnitsPerEm,
+  first: Column,
+  column: Column,
+  limit: Int,
+) {
+  require limit >= 0, first <= column <= sample.widest_with(limit, em)
+  claim sample.room_in(first, em) <= sample.alone(column).room(em) <= limit
+}
+
 proof fn ends_agree(page: Page, broken: [Line], from: Int) {
   require lines.covers(broken, page.words.size), 0 <= from <= broken.size
   require every line in broken { 0 <= line.start < line.end <= page.words.size }
