@@ -37,13 +37,8 @@ pub fn gather(releases: [Release], own: [Sample]) -> List<Sample> {
           or any newer in releases[at..] { has_setting(newer.saved_samples(), setting) })
     }
 
-    spec seen_before = seen
-    for done, sample in release.saved_samples() {
+    for sample in release.saved_samples() {
       invariant every setting: Setting { seen.has(setting) == has_setting(gathered, setting) }
-      invariant every setting: Setting {
-        seen.has(setting)
-          == (seen_before.has(setting) or has_setting(release.saved_samples()[..done], setting))
-      }
 
       paragraphs = new_paragraphs(sample, edit seen)
       if paragraphs.is_empty() { continue }
