@@ -32,6 +32,8 @@ expect_text 'Line 1 has no room for "die", which fitted with 167 units to spare 
 expect_text '+120  spacing of T before a: -80 → -20 (2 times)'
 expect_exit 0 notes "$example/2.0"
 expect_text 'Documents set in 1.1 may reflow.'
+expect_exit 0 notes "$example/2.0" --omit-spacing 40
+expect_text 'spacing of T before a e o: -80 → -20'
 expect_exit 1 ship "$example/2.0"
 expect_exit 0 ship "$example/2.0" --breaking
 
